@@ -1,0 +1,51 @@
+// The temperature of every surface in the house. Nothing here takes a time: a case is one moment,
+// which holds still for as long as the player looks at it.
+import ../house/parts { Part }
+import ../house/tracks { Track, tracks_of }
+import ../rules/case { Case }
+import ../rules/sources { Fixture, Source, fixture_source, quirk_source }
+import ../rules/space { Block, Point, Side }
+import ./marks { Mark }
+import ./resting { resting_temperature }
+
+pub type Heat { pub readonly sources: List<Source>, pub readonly marks: List<Mark> }
+
+pub fn Heat.of(case: Case) -> Heat {
+  // The sources are the fixtures and this case's quirks, and no touch is made up or left out.
+  claim identical(
+    result.sources,
+    Fixture.all.map(fixture_source) + case.evening.quirks.map(quirk_source),
+  )
+  claim every mark in result.marks {
+    if mark.cause is :touch(touch) { case.evening.touches.has(touch) }
+  }
+
+  claim every i, touch in case.evening.touches { result.marks[i].cause == :touch(touch) }
+
+  touches = case.evening.touches.map(touch => Mark.of(:touch(touch)))
+  steps = tracks_of(case).flat_map(track => track.footsteps()).map(step => Mark.of(:step(step)))
+  Heat {
+    sources: Fixture.all.map(fixture_source) + case.evening.quirks.map(quirk_source),
+    marks: touches + steps,
+  }
+}
+
+pub fn Heat.temperature_at(self, part: Part, side: Side, place: Point) -> Int {
+  // Every warm patch is within reach of a heat source, or is under a mark on that very surface.
+  claim if result > resting_temperature(part, side, place) {
+    @sources.any(it => it.strength > 0 and it.distance_to(place) < it.reach)
+      or @marks.any(it => it.is_on(part) and it.bounds.has(place))
+  }
+
+  resting_temperature(part, side, place)
+    + @sources.sum(it => it.warmth_at(place))
+    + @marks.sum(it => it.warmth_at(part, place))
+}
+
+// Just what can be felt within a block, which is much quicker to ask about.
+pub fn Heat.within(self, block: Block) -> Heat {
+  Heat {
+    sources: @sources.filter(it => it.bounds().meets(block)),
+    marks: @marks.filter(it => it.bounds.meets(block)),
+  }
+}

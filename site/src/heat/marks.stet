@@ -1,0 +1,66 @@
+// The warmth that's left by one recorded touch or footstep.
+import ../house/parts { Part }
+import ../house/shell { floor_material }
+import ../house/tracks { Footstep }
+import ../rules/cooling { Warmth, cooled, warmth_after }
+import ../rules/evening { Touch }
+import ../rules/space { Block, Point }
+import ./shapes { Stroke, step_shape, touch_shape }
+
+pub type Cause = touch(Touch) | step(Footstep)
+
+// A foot is down for a moment, and in a sock, so it leaves only this fraction of a hand's warmth.
+const footstep_fraction = 4
+
+pub type Mark {
+  pub readonly cause: Cause,
+  pub readonly warmth: Warmth,
+  pub readonly bounds: Block,
+  strokes: List<Stroke>,
+}
+  // Every mark has faded by its own age, at the pace of the material that it's on.
+  claim match @cause {
+    :touch(touch) => @warmth == cooled(touch.thing.material, touch.age)
+    :step(step) => @warmth == cooled(floor_material(step.place), step.age) / footstep_fraction
+  }
+
+pub fn Mark.of(cause: Cause) -> Mark {
+  claim identical(result.cause, cause)
+
+  (warmth, strokes) = match cause {
+    :touch(touch) => (touch.warmth(), touch_shape(touch))
+    :step(step) =>
+      (warmth_after(floor_material(step.place), step.age) / footstep_fraction, step_shape(step))
+  }
+
+  Mark { cause, warmth, bounds: bounds_of(strokes), strokes }
+}
+
+fn bounds_of(strokes: [Stroke]) -> Block {
+  each_one =
+    strokes.map(it => Block.between(it.segment.from, it.segment.to).grown(it.radius + it.blur))
+  var bounds = each_one[0]
+  for block in each_one { bounds = bounds.joined(block) }
+  bounds
+}
+
+pub fn Mark.is_on(self, part: Part) -> Bool {
+  match @cause {
+    :touch(touch) => part.thing == touch.thing
+    :step(_) => part.layer == :floor
+  }
+}
+
+pub fn Mark.warmth_at(self, part: Part, place: Point) -> Warmth {
+  claim result <= @warmth
+  claim if result > 0 { @is_on(part) and @bounds.has(place) }
+
+  if not (@bounds.has(place) and @is_on(part)) { return 0 }
+  var contact = 0.0
+  for stroke in @strokes {
+    outside = ((stroke.segment.distance_to(place) - stroke.radius) / stroke.blur).clamp(0.0, 1.0)
+    contact = max(contact, 1.0 - outside * outside * (3.0 - 2.0 * outside))
+  }
+
+  (F64(@warmth) * contact).to_int_clamped(0, @warmth)
+}

@@ -1,0 +1,101 @@
+// The outlines that bodies leave behind, as a few rounded strokes each.
+import ../house/tracks { Footstep }
+import ../rules/evening { Touch }
+import ../rules/household { Body }
+import ../rules/space { Point, Segment, toward, up }
+import ../rules/things { placing }
+
+// The contact is full within `radius` of the segment, and tails off over the next `blur`.
+pub data Stroke { segment: Segment, radius: F64, blur: F64 }
+
+// A patch of surface to draw on. Its axes are scaled to the size of whoever left the mark.
+data Sheet { origin: Point, right: Point, ahead: Point, scale: F64, blur: F64 }
+
+fn Sheet.at(self, place: (F64, F64)) -> Point {
+  @origin + (@right * place.0 + @ahead * place.1) * @scale
+}
+
+fn Sheet.stroke(self, from: (F64, F64), to: (F64, F64), radius: F64) -> Stroke {
+  Stroke { segment: Segment { from: @at(from), to: @at(to) }, radius: radius * @scale, blur: @blur }
+}
+
+fn scale_of(who: Body) -> F64 {
+  if who is :person(resident) { F64(resident.height) / 170.0 } else { 1.0 }
+}
+
+// Heat creeps outward as it fades, so an older mark has softer edges.
+fn blur_at(age: Int) -> F64 { 1.3 + F64(age) / 400.0 }
+
+// The touched spot itself is always in full contact.
+pub fn touch_shape(touch: Touch) -> List<Stroke> {
+  site = placing(touch.thing)
+  facing = site.facing.outward()
+  sheet = Sheet {
+    origin: site.spot,
+    right: facing.to_the_right() * -1.0,
+    ahead: if site.side == :top { facing * -1.0 } else { up },
+    scale: scale_of(touch.who),
+    blur: blur_at(touch.age),
+  }
+
+  if touch.who == :cat { return curled_cat(Sheet { ..sheet, blur: sheet.blur * 2.0 }) }
+  if touch.thing.is_seat() { return seated(Sheet { ..sheet, blur: sheet.blur * 3.5 }) }
+  match touch.thing {
+    // A grip is the same size for everyone, or the dial would give the game away.
+    :dial | :door_handle | :kitchen_tap | :bath_tap => grip(Sheet { ..sheet, scale: 1.0 })
+    else => hand(sheet)
+  }
+}
+
+fn grip(sheet: Sheet) -> List<Stroke> {
+  [Sheet { ..sheet, blur: sheet.blur * 4.0 }.stroke((-2.0, 0.0), (2.0, 0.0), 3.5)]
+}
+
+fn hand(sheet: Sheet) -> List<Stroke> {
+  [
+    sheet.stroke((0.0, -2.5), (0.0, 0.5), 3.4),
+    sheet.stroke((-3.5, -2.5), (-9.0, 2.0), 0.5),
+    sheet.stroke((-2.6, 3.0), (-5.4, 11.5), 0.4),
+    sheet.stroke((-0.4, 3.5), (-0.8, 13.0), 0.4),
+    sheet.stroke((1.7, 3.2), (3.8, 12.0), 0.4),
+    sheet.stroke((3.2, 1.5), (7.6, 8.0), 0.3),
+  ]
+}
+
+fn seated(sheet: Sheet) -> List<Stroke> {
+  lower_back = sheet.origin + sheet.ahead * 27.0 + up * 16.0
+  [
+    sheet.stroke((-7.0, 4.0), (7.0, 4.0), 6.0),
+    sheet.stroke((-8.5, 4.0), (-12.0, -22.0), 3.0),
+    sheet.stroke((8.5, 4.0), (12.0, -22.0), 3.0),
+    Stroke {
+      segment: Segment { from: lower_back, to: lower_back + up * 16.0 * sheet.scale },
+      radius: 8.0 * sheet.scale,
+      blur: sheet.blur * 1.5,
+    },
+  ]
+}
+
+fn curled_cat(sheet: Sheet) -> List<Stroke> {
+  [
+    sheet.stroke((0.0, 1.0), (3.0, 1.0), 8.5),
+    sheet.stroke((-11.0, -4.0), (-11.0, -4.0), 4.0),
+    sheet.stroke((11.0, -2.0), (14.0, -12.0), 0.3),
+    sheet.stroke((14.0, -12.0), (6.0, -17.0), 0.3),
+    sheet.stroke((6.0, -17.0), (-6.0, -17.0), 0.3),
+  ]
+}
+
+pub fn step_shape(step: Footstep) -> List<Stroke> {
+  ahead = toward(step.bearing)
+  sheet = Sheet {
+    origin: step.place,
+    right: ahead.to_the_right(),
+    ahead,
+    scale: scale_of(step.who),
+    blur: blur_at(step.age) * 1.5,
+  }
+
+  if step.who == :cat { return [sheet.stroke((0.0, 0.0), (0.0, 0.5), 1.2)] }
+  [sheet.stroke((0.0, 0.0), (0.0, 7.0), 3.0), sheet.stroke((0.0, -10.0), (0.0, -9.0), 2.2)]
+}
