@@ -38,6 +38,14 @@ pub fn Frame.ray(self, camera: Camera, column: Int, row: Int) -> Point {
   camera.ray((F64(column) + 0.5) / F64(@width), (F64(row) + 0.5) / F64(@height))
 }
 
+// The first column after this one that shows something else.
+pub fn Frame.end_of_run(self, column: Int, row: Int) -> Int {
+  start = row * @width
+  var end = column + 1
+  while end < @width and @shown[start + end] == @shown[start + column] { end += 1 }
+  end
+}
+
 fn Frame.draw_face(edit self, face: Face, index: i32, camera: Camera) {
   outline = in_front(face.corners().map(it => camera.relative(it))).map(it => camera.flatten(it))
   top = outline.map(it => it.1).min() else return
