@@ -1,0 +1,86 @@
+// The player's position, and the keys and errands that change it.
+import ../play/walker { Steering, Walker }
+import ../rules/rooms { Room }
+import ../rules/space { Point }
+
+pub var walker = Walker()
+pub live camera = @walker.camera()
+
+type Move = forward | back | step_left | step_right | turn_left | turn_right | look_up | look_down
+
+// These are physical keys, so the letters are in the same places on any keyboard.
+table move_for(code: Str) -> Move? {
+  "KeyW" or "ArrowUp"   => :forward
+  "KeyS" or "ArrowDown" => :back
+  "KeyA"                => :step_left
+  "KeyD"                => :step_right
+  "ArrowLeft"           => :turn_left
+  "ArrowRight"          => :turn_right
+  "KeyR"                => :look_up
+  "KeyF"                => :look_down
+  else                  => none
+}
+
+var held = Set<Move>()
+
+live steering = Steering {
+  forward: axis(:back, :forward),
+  right: axis(:step_left, :step_right),
+  turn: axis(:turn_left, :turn_right),
+  tilt: axis(:look_down, :look_up),
+}
+
+fn axis(less: Move, more: Move) -> F64 {
+  (if @held.has(more) { 1.0 } else { 0.0 }) - (if @held.has(less) { 1.0 } else { 0.0 })
+}
+
+pub fn press(event: KeyEvent) {
+  if event.in_text_field or event.ctrl or event.meta or event.alt { return }
+  move = move_for(event.code) else return
+  event.prevent_default()
+  @held.add(move)
+}
+
+pub fn release(event: KeyEvent) {
+  if move_for(event.code) is some(move) { @held.swap_remove(move) }
+}
+
+pub fn release_all() { @held = Set<Move>() }
+
+// A key that's let go in another window is never reported.
+task release_on_leaving {
+  loop {
+    await Window.wait_for(["blur"])
+    release_all()
+  }
+}
+
+task move {
+  run while not @held.is_empty() or @walker.is_on_errand()
+
+  var last_frame = await Window.next_frame()
+  loop {
+    now = await Window.next_frame()
+
+    // A long gap counts as a short one, so that one step can't cross a wall.
+    seconds = min(now - last_frame, 100.0) / 1000.0
+    last_frame = now
+    if @held.is_empty() { @walker.run_errand(seconds) } else { @walker.steer(@steering, seconds) }
+  }
+}
+
+pub fn look(turn: F64, tilt: F64) { @walker.look(turn, tilt) }
+
+pub fn go_to_room(room: Room) {
+  @walker.go_to_room(room)
+  skip_if_asked()
+}
+
+pub fn go_to(place: Point) {
+  @walker.go_to(place)
+  skip_if_asked()
+}
+
+fn skip_if_asked() {
+  if Window.matches_media("(prefers-reduced-motion: reduce)") { @walker.finish_errand() }
+}
