@@ -12,11 +12,14 @@ const tie_margin = 1e-10
 
 pub const nothing = -1
 
+// With a known range, sums of these are plain JavaScript numbers, which is much faster.
+pub type Pixels = Int where 0 <= it <= 4096
+
 // `shown` is an index into the faces, or `nothing`. `nearness` is 1 / depth, which unlike the depth
 // changes evenly across a flat face.
-pub data Frame { width: Int, height: Int, shown: List<i32>, nearness: List<F64> }
+pub data Frame { width: Pixels, height: Pixels, shown: List<i32>, nearness: List<F64> }
 
-pub fn Frame.new(width: Int, height: Int) -> Frame {
+pub fn Frame.new(width: Pixels, height: Pixels) -> Frame {
   Frame {
     width,
     height,
@@ -39,15 +42,16 @@ pub fn Frame.ray(self, camera: Camera, column: Int, row: Int) -> Point {
 }
 
 // The first column after this one that shows something else.
-pub fn Frame.end_of_run(self, column: Int, row: Int) -> Int {
+pub fn Frame.end_of_run(self, column: Pixels, row: Pixels) -> Pixels {
   start = row * @width
-  var end = column + 1
+  var end: Pixels = column + 1
   while end < @width and @shown[start + end] == @shown[start + column] { end += 1 }
   end
 }
 
 fn Frame.draw_face(edit self, face: Face, index: i32, camera: Camera) {
   outline = in_front(face.corners().map(it => camera.relative(it))).map(it => camera.flatten(it))
+  if outline.all(it => it.0 < 0.0) or outline.all(it => it.0 > 1.0) { return }
   top = outline.map(it => it.1).min() else return
   bottom = outline.map(it => it.1).max() else return
 
@@ -58,20 +62,28 @@ fn Frame.draw_face(edit self, face: Face, index: i32, camera: Camera) {
 
   for row in pixels_before(top, @height)..pixels_before(bottom, @height) {
     (left, right) = span_of(outline, (F64(row) + 0.5) / F64(@height))
-    start = row * @width
-    at_edge = at_corner + per_row * F64(row)
-    for column in pixels_before(left, @width)..pixels_before(right, @width) {
-      nearness = at_edge + per_column * F64(column)
-      if nearness > @nearness[start + column] + tie_margin {
-        @nearness[start + column] = nearness
-        @shown[start + column] = index
-      }
+    from = pixels_before(left, @width)
+    to = max(from, pixels_before(right, @width))
+    (start, end) = (row * @width + from, row * @width + to)
+    first = at_corner + per_row * F64(row) + per_column * F64(from)
+    fill_span(edit @shown[start..end], edit @nearness[start..end], index, first, per_column)
+  }
+}
+
+fn fill_span(edit shown: [i32], edit nearness: [F64], face: i32, first: F64, step: F64) {
+  require shown.size == nearness.size
+
+  for i in 0..shown.size {
+    here = first + step * F64(i)
+    if here > nearness[i] + tie_margin {
+      nearness[i] = here
+      shown[i] = face
     }
   }
 }
 
 // How many of the pixels have their middles before this fraction of the screen.
-fn pixels_before(fraction: F64, count: Int) -> Int {
+fn pixels_before(fraction: F64, count: Pixels) -> Pixels {
   (fraction * F64(count) + 0.5).floor().to_int_clamped(0, count)
 }
 

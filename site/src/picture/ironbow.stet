@@ -32,6 +32,7 @@ pub fn color_of(degrees: F64) -> Color {
 
 pub const shades_per_degree = 32
 pub const shade_count = 40 * shades_per_degree
+pub type Shade = Int where 0 <= it < shade_count
 
 // Red, green and blue for each shade, starting from 0 °C.
 pub fn shade_table() -> List<u8> {

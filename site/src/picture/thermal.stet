@@ -6,8 +6,8 @@ import ../rules/cooling { degree }
 import ../rules/space { Block }
 import ./camera { Camera }
 import ./faces { Face, faces_of }
-import ./frame { Frame, nothing }
-import ./ironbow { shade_count, shade_table, shades_per_degree }
+import ./frame { Frame, Pixels, nothing }
+import ./ironbow { Shade, shade_count, shade_table, shades_per_degree }
 
 // A tile is this many cells each way, with a sample at every corner of every cell.
 const tile_cells = 16
@@ -15,14 +15,14 @@ const tile_samples = tile_cells + 1
 const unmeasured = -1
 
 // How a face is cut into tiles, and where its own begin among all of them.
-data Tiling { cells_per_cm: F64, tiles_across: Int, first_tile: Int }
+data Tiling { cells_per_cm: F64, tiles_across: u16, first_tile: u32 }
 
 pub type Imager {
   heat: Heat,
   faces: List<Face>,
   tilings: List<Tiling>,
   // For each tile, where its samples begin in `shades`.
-  starts: List<Int>,
+  starts: List<i32>,
   shades: List<F32> = [],
   colors: List<u8> = shade_table(),
 }
@@ -33,11 +33,16 @@ pub fn Imager.new(take heat: Heat) -> Imager {
   for face in faces {
     cells_per_cm = 1.0 / cell_size(face)
     tiles_across = tiles_for(face.width * cells_per_cm)
-    tilings.push(Tiling { cells_per_cm, tiles_across, first_tile: tile_count })
+    tilings.push(Tiling {
+      cells_per_cm,
+      tiles_across: u16(tiles_across),
+      first_tile: u32(tile_count),
+    })
+
     tile_count += tiles_across * tiles_for(face.height * cells_per_cm)
   }
 
-  Imager { heat, faces, tilings, starts: List.filled(tile_count, unmeasured) }
+  Imager { heat, faces, tilings, starts: List.filled(tile_count, i32(unmeasured)) }
 }
 
 // Fingers need finer cells than feet do, and a wall has only broad glows.
@@ -58,7 +63,7 @@ pub fn Imager.look(self, edit frame: Frame, camera: Camera) { frame.draw(@faces,
 // Fills in red, green, blue and alpha for each pixel of a frame that it has just looked through.
 pub fn Imager.paint(edit self, edit pixels: [u8], frame: Frame, camera: Camera) {
   for row in 0..frame.height {
-    var column = 0
+    var column: Pixels = 0
     while column < frame.width {
       end = frame.end_of_run(column, row)
       @paint_run(edit pixels, frame, camera, row, column, end)
@@ -73,9 +78,9 @@ fn Imager.paint_run(
   edit pixels: [u8],
   frame: Frame,
   camera: Camera,
-  row: Int,
-  from: Int,
-  to: Int,
+  row: Pixels,
+  from: Pixels,
+  to: Pixels,
 ) {
   index = Int(frame.shown[row * frame.width + from])
   if index == nothing { return }
@@ -102,17 +107,17 @@ fn Imager.paint_run(
 }
 
 // Blends the four samples round a place on a face, which is given in cells.
-fn Imager.shade_at(edit self, face: Int, u: F64, v: F64) -> Int {
+fn Imager.shade_at(edit self, face: Int, u: F64, v: F64) -> Shade {
   column = u.to_int_clamped(0, 10_000)
   row = v.to_int_clamped(0, 10_000)
-  tile =
-    @tilings[face].first_tile + row / tile_cells * @tilings[face].tiles_across + column / tile_cells
+  tiling = @tilings[face]
+  tile = Int(tiling.first_tile) + row / tile_cells * Int(tiling.tiles_across) + column / tile_cells
   if @starts[tile] == unmeasured {
-    @starts[tile] = @shades.size
+    @starts[tile] = i32(@shades.size)
     @measure_tile(face, column - column % tile_cells, row - row % tile_cells)
   }
 
-  at = @starts[tile] + row % tile_cells * tile_samples + column % tile_cells
+  at = Int(@starts[tile]) + row % tile_cells * tile_samples + column % tile_cells
   near = blend(F64(@shades[at]), F64(@shades[at + 1]), u - F64(column))
   far = blend(F64(@shades[at + tile_samples]), F64(@shades[at + tile_samples + 1]), u - F64(column))
   blend(near, far, v - F64(row)).to_int_clamped(0, shade_count - 1)

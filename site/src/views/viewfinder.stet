@@ -9,7 +9,7 @@ import ./screen { Screen }
 // The picture is coarse while she moves, and sharpens when she stops.
 const moving_width = 480
 const still_width = 1280
-const settling_time = 120ms
+const settling_time = 200ms
 
 // A press that moves fewer pixels than this is a click, and not a drag.
 const click_slack = 6.0
