@@ -28,7 +28,7 @@ test "a handprint is only as large as a hand, and an untouched thing is at rest"
 
   // The piano is wood, and was let go 300 seconds ago: 12 × 0.9967^300 is 4.45, less the rounding.
   expect 4300 < excess_on(heat, :piano) < 4450
-  expect excess_on(heat, :piano, offset: point(0, 30)) == 0
+  expect excess_on(heat, :piano, offset: point(30, 0)) == 0
   expect excess_on(heat, :wardrobe) == 0
 }
 

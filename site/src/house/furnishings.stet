@@ -88,12 +88,12 @@ fn sitting_room() -> List<Part> {
     [box(:inner_wall, (-75, 75), (0, 16), (0, 250))],
     layer: :wall,
   )
-    + place("Coffee table", point(380, 795), :south, table_top(:walnut, 48, 24, 40))
-    + place("Sideboard", point(360, 954), :north, sideboard)
-    + place("Lamp", point(620, 610), :south, lamp)
+    + place("Coffee table", point(350, 795), :south, table_top(:walnut, 48, 24, 40))
+    + place("Sideboard", point(88, 566), :south, sideboard)
+    + place("Lamp", point(45, 900), :south, lamp)
     + radiator(point(185, 954), :north)
-    + picture(point(415, 566), :south)
-    + plant(point(45, 915))
+    + picture(point(400, 566), :south)
+    + plant(point(640, 790))
 }
 
 fn study() -> List<Part> {

@@ -95,7 +95,7 @@ fn windows() -> List<Part> {
     + window(point(1194, 810), :west, 60, 110)
     + window(point(185, 954), :north, 60, 100)
     + window(point(520, 954), :north, 55, 100)
-    + window(point(850, 954), :north, 65, 100)
+    + window(point(930, 954), :north, 65, 100)
 }
 
 fn window(middle: Point, facing: Side, half: Int, sill: Int) -> List<Part> {

@@ -28,8 +28,8 @@ table vantage_of(room: Room) -> Vantage {
   :bathroom     => vantage(595, 355, -90.0, -0.25)
   :bedroom      => vantage(835, 345, -57.0, -0.25)
   :hall         => vantage(245, 495, -16.0, -0.27)
-  :sitting_room => vantage(545, 915, -137.0, -0.33)
-  :study        => vantage(745, 815, -2.0, -0.3)
+  :sitting_room => vantage(595, 905, -127.0, -0.25)
+  :study        => vantage(745, 815, -5.0, -0.3)
 }
 
 // A walk that she's been sent on. With no `gaze` to end on, she keeps looking the same way.

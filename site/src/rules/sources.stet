@@ -46,13 +46,13 @@ pub fn Source.bounds(self) -> Block {
 }
 
 pub table Fixture  | label: Str {
-  boiler           | "The boiler"
-  oven             | "The oven, still warm from supper"
-  hall_radiator    | "The hall radiator"
-  bedroom_radiator | "The bedroom radiator"
-  sitting_radiator | "The sitting room radiator"
-  study_radiator   | "The study radiator"
-  lamp             | "The standard lamp"
+  boiler           | "boiler"
+  oven             | "oven"
+  hall_radiator    | "hall radiator"
+  bedroom_radiator | "bedroom radiator"
+  sitting_radiator | "sitting room radiator"
+  study_radiator   | "study radiator"
+  lamp             | "lamp"
 }
 
 pub table fixture_source(fixture: Fixture) -> Source {
@@ -62,7 +62,7 @@ pub table fixture_source(fixture: Fixture) -> Source {
   :bedroom_radiator => source(19, 22, 75, [point(734, 190, 48), point(734, 260, 48)])
   :sitting_radiator => source(19, 22, 75, [point(150, 946, 48), point(220, 946, 48)])
   :study_radiator   => source(19, 22, 75, [point(694, 660, 48), point(694, 730, 48)])
-  :lamp             => source(16, 16, 80, [point(620, 610, 155)])
+  :lamp             => source(16, 16, 80, [point(45, 900, 155)])
 }
 
 pub table Quirk | label: Str               | room: Room    | remark: Str {
@@ -91,8 +91,8 @@ pub table quirk_source(quirk: Quirk) -> Source {
   :loft_gap      => source(-6, 30, 120, [point(1110, 40, 250), point(1130, 4, 200), point(1130, 4, 120)])
   :flue          => source(9, 36, 150, [point(0, 770, 70), point(0, 770, 160), point(0, 720, 250)])
   :floor_gap     => source(-6, 32, 130, [point(330, 700), point(560, 680)])
-  :mouse_nest    => source(11, 24, 110, [point(1042, 568, 132), point(1052, 568, 128)])
-  :loose_sash    => source(-6, 28, 120, [point(790, 954, 100), point(910, 954, 100)])
+  :mouse_nest    => source(11, 24, 110, [point(1000, 562, 165), point(1015, 562, 168)])
+  :loose_sash    => source(-6, 28, 120, [point(870, 954, 100), point(990, 954, 100)])
 }
 
 const hall_pipe_course: List<Point> = [

@@ -63,15 +63,15 @@ pub table placing(thing: Thing) -> Placing {
   :wardrobe      => front(822, 68, 122, :south)
   :radio         => front(1125, 44, 78, :south)
   :toy_chest     => top(1162, 230, 46, :west)
-  :sofa          => top(440, 628, 46, :south)
+  :sofa          => top(425, 628, 46, :south)
   :armchair      => top(84, 770, 46, :east)
-  :piano         => top(604, 800, 76, :west)
-  :record_player => top(360, 922, 76, :north)
+  :piano         => top(598, 636, 76, :south)
+  :record_player => top(88, 598, 76, :south)
   :bookshelf     => front(985, 602, 112, :south)
   :cabinet       => front(1130, 630, 104, :south)
   :tape_deck     => top(1146, 752, 86, :west)
   :desk_chair    => top(1070, 850, 50, :west)
-  :window_seat   => top(850, 924, 46, :north)
+  :window_seat   => top(930, 924, 46, :north)
 }
 
 pub fn Thing.spot(self) -> Point { placing(self).spot }

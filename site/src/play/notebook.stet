@@ -1,0 +1,76 @@
+// What the player has logged in one case, and how well she did.
+import json { Json }
+import ../rules/case { Case }
+import ../rules/evidence { Reading, reading_of }
+import ../rules/household { Resident }
+import ../rules/sources { Quirk }
+import ../rules/things { Thing }
+
+pub type Notebook {
+  things: Set<Thing> = Set(),
+  quirks: Set<Quirk> = Set(),
+  believed: Set<Resident> = Set(),
+  pub readonly accused: Resident? = none,
+}
+
+pub Notebook is Json
+
+pub fn Notebook.new() -> Notebook { Notebook {} }
+
+pub type Entry = thing(Thing) | quirk(Quirk) | belief(Resident, Bool) | accusation(Resident)
+
+pub fn Notebook.write(edit self, entry: Entry) {
+  // An accusation is final, and nothing can be added once the answer is out.
+  claim if old @accused is not none { identical(self, old self) }
+  claim if old @accused is none and entry is :accusation(resident) { @accused == resident }
+  claim if entry is not :accusation(_) { @accused == old @accused }
+
+  if @accused is not none { return }
+  match entry {
+    :thing(thing) => @things.add(thing)
+    :quirk(quirk) => @quirks.add(quirk)
+    :belief(resident, true) => @believed.add(resident)
+    :belief(resident, false) => @believed.swap_remove(resident)
+    :accusation(resident) => @accused = resident
+  }
+}
+
+pub fn Notebook.has_read(self, thing: Thing) -> Bool { @things.has(thing) }
+
+pub fn Notebook.believes(self, resident: Resident) -> Bool { @believed.has(resident) }
+
+pub fn Notebook.logged(self, case: Case) -> List<Quirk> {
+  case.evening.quirks.filter(quirk => @quirks.has(quirk))
+}
+
+pub fn Notebook.unlogged(self, case: Case) -> List<Quirk> {
+  case.evening.quirks.filter(quirk => not @quirks.has(quirk))
+}
+
+// The dial comes first, and then the rest in the order that they seem to have been let go.
+pub fn Notebook.readings(self, case: Case) -> List<Reading> {
+  Thing.all
+    .filter(thing => @has_read(thing))
+    .map(thing => reading_of(case.evening, thing, @logged(case)))
+    .sorted_by(it => (it.thing != :dial, -(it.period?.middle() else 0)))
+}
+
+// Each of these earns a star.
+pub table Merit | label: Str {
+  culprit       | "Named the culprit"
+  alibis        | "Dated the dial and all three true alibis"
+  quirks        | "Logged every quirk"
+}
+
+pub fn Notebook.has_earned(self, merit: Merit, case: Case) -> Bool {
+  match merit {
+    :culprit => @accused == case.culprit
+    :alibis => @has_read(:dial)
+      and Resident.all.filter_map(it => case.proof_of_alibi(it)).all(it => @has_dated(it, case))
+    :quirks => @unlogged(case).is_empty()
+  }
+}
+
+fn Notebook.has_dated(self, thing: Thing, case: Case) -> Bool {
+  @has_read(thing) and not reading_of(case.evening, thing, @logged(case)).is_doubtful()
+}
