@@ -13,6 +13,39 @@
   --warm: #feb914;
   --cold: #7fb8ff;
   --font-heading: "Iowan Old Style", "Palatino Linotype", Palatino, Georgia, serif;
+  --font-figures: ui-monospace, "SF Mono", Menlo, Consolas, monospace;
 }
 
-body { background: var(--night); color: var(--ink); }
+html, body { background: var(--night); color: var(--ink); }
+
+/* Both screens have a picture on the left, and a notebook on the right. The picture is kept small
+   enough for the strip below it to fit in the window. */
+.spread {
+  display: grid;
+  grid-template-columns: minmax(0, max(560px, (100dvh - 256px) * 1.6)) minmax(340px, 400px);
+  gap: 20px;
+  justify-content: center;
+  align-items: start;
+}
+
+.stage { position: sticky; top: 10px; display: grid; gap: 12px; }
+
+.notebook { display: grid; gap: 16px; }
+
+.notebook h2 {
+  display: flex;
+  justify-content: space-between;
+  margin: 0 0 6px;
+  color: var(--ink-soft);
+  font: 600 0.72rem var(--font-sans);
+  letter-spacing: 0.09em;
+  text-transform: uppercase;
+}
+
+.notebook h2 small { font: inherit; }
+.nothing-yet { margin: 0; color: var(--ink-soft); font-size: 0.82rem; font-style: italic; }
+
+@media (width < 1000px) {
+  .spread { grid-template-columns: minmax(0, 1fr); }
+  .stage { position: static; }
+}

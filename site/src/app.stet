@@ -1,11 +1,11 @@
 import ./state/walk
-import ./views/plan { Plan }
-import ./views/viewfinder { Viewfinder }
+import ./views/investigation { Investigation }
 
 view Page() {
   <main class="page dark" on.keydown={walk.press(event)} on.keyup={walk.release(event)}>
-    <h1>"The House in Heat"</h1>
-    <Viewfinder/>
-    <div class="plan-holder"><Plan/></div>
+    <header>
+      <h1>"The House in " <span>"Heat"</span></h1>
+    </header>
+    <Investigation/>
   </main>
 }

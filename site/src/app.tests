@@ -1,32 +1,25 @@
-import test_tabs { BrowserTab, css, open_blank_tab, wait }
+// Getting about the house.
+import test_tabs { BrowserTab, css, wait }
+import ./playing { click_place, open_house, thermal_view }
+import ./rules/space { point }
 
 with test_tabs
-
-const canvas = ".viewfinder canvas"
-
-// Every frame of a walk has to be painted, so the tests ask for few of them.
-fn open_house() -> BrowserTab {
-  tab = open_blank_tab()
-  tab.set_frame_rate(10)
-  tab.visit("/")
-  tab
-}
 
 fn room_of(tab: BrowserTab) -> List<Text> { tab.texts(css(".plan [aria-current]")) }
 
 fn position_of(tab: BrowserTab) -> Text? { tab.attribute(css(".you"), "style") }
 
 test "the plan sends her to a room" {
-  tab = open_house()
+  tab = open_house(is_animated: true)
   expect room_of(tab) == ["hall"]
   tab.click("Go to the study")
   wait(4s)
   expect room_of(tab) == ["study"]
-  expect tab.name_of(css(canvas)) == "The thermal view of the study"
+  expect tab.name_of(css(thermal_view)) == "The thermal view of the study"
 }
 
 test "she walks while a key is held, and a key ends an errand" {
-  tab = open_house()
+  tab = open_house(is_animated: true)
   start = position_of(tab)
   tab.click("Go to the study")
   tab.key_down("w")
@@ -38,13 +31,28 @@ test "she walks while a key is held, and a key ends an errand" {
 }
 
 test "a drag turns her, until it's let go" {
-  tab = open_house()
+  tab = open_house(is_animated: true)
   start = position_of(tab)
-  tab.point_at(css(canvas), 400.0, 100.0)
+  tab.point_at(css(thermal_view), 600.0, 200.0)
   tab.pointer_down()
-  tab.point_at(css(canvas), 300.0, 100.0)
+  tab.point_at(css(thermal_view), 500.0, 200.0)
   tab.pointer_up()
   turned = position_of(tab)
-  tab.point_at(css(canvas), 100.0, 100.0)
+  tab.point_at(css(thermal_view), 400.0, 200.0)
   expect turned != start and position_of(tab) == turned
+}
+
+test "a drag that's interrupted does nothing more, and picks nothing" {
+  tab = open_house()
+  tab.finger_down(css(thermal_view), 500.0, 450.0)
+  tab.cancel_touch()
+  start = position_of(tab)
+  tab.point_at(css(thermal_view), 600.0, 200.0)
+  expect position_of(tab) == start and tab.is_visible("0 of 3")
+}
+
+test "a click on the floor walks her there" {
+  tab = open_house()
+  click_place(tab, :hall, point(605, 485))
+  expect position_of(tab)?.contains("left: 50.42%; top: 50.52%") == true
 }

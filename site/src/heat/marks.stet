@@ -59,7 +59,7 @@ pub fn Mark.warmth_at(self, part: Part, place: Point) -> Warmth {
   var contact = 0.0
   for stroke in @strokes {
     outside = ((stroke.segment.distance_to(place) - stroke.radius) / stroke.blur).clamp(0.0, 1.0)
-    contact = max(contact, 1.0 - outside * outside * (3.0 - 2.0 * outside))
+    contact = max(contact, stroke.firmness * (1.0 - outside * outside * (3.0 - 2.0 * outside)))
   }
 
   (F64(@warmth) * contact).to_int_clamped(0, @warmth)

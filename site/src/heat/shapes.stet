@@ -5,8 +5,10 @@ import ../rules/household { Body }
 import ../rules/space { Point, Segment, toward, up }
 import ../rules/things { placing }
 
-// The contact is full within `radius` of the segment, and tails off over the next `blur`.
-pub data Stroke { segment: Segment, radius: F64, blur: F64 }
+// The contact is at its firmest within `radius` of the segment, and tails off over the next `blur`.
+pub data Stroke { segment: Segment, radius: F64, blur: F64, firmness: F64 = 1.0 }
+
+fn Stroke.lightly(self) -> Stroke { Stroke { ..self, firmness: 0.75 } }
 
 // A patch of surface to draw on. Its axes are scaled to the size of whoever left the mark.
 data Sheet { origin: Point, right: Point, ahead: Point, scale: F64, blur: F64 }
@@ -54,25 +56,28 @@ fn grip(sheet: Sheet) -> List<Stroke> {
 fn hand(sheet: Sheet) -> List<Stroke> {
   [
     sheet.stroke((0.0, -2.5), (0.0, 0.5), 3.4),
-    sheet.stroke((-3.5, -2.5), (-9.0, 2.0), 0.5),
-    sheet.stroke((-2.6, 3.0), (-5.4, 11.5), 0.4),
-    sheet.stroke((-0.4, 3.5), (-0.8, 13.0), 0.4),
-    sheet.stroke((1.7, 3.2), (3.8, 12.0), 0.4),
-    sheet.stroke((3.2, 1.5), (7.6, 8.0), 0.3),
+    sheet.stroke((-3.5, -2.5), (-9.0, 2.0), 0.5).lightly(),
+    sheet.stroke((-2.6, 3.0), (-5.4, 11.5), 0.4).lightly(),
+    sheet.stroke((-0.4, 3.5), (-0.8, 13.0), 0.4).lightly(),
+    sheet.stroke((1.7, 3.2), (3.8, 12.0), 0.4).lightly(),
+    sheet.stroke((3.2, 1.5), (7.6, 8.0), 0.3).lightly(),
   ]
 }
 
 fn seated(sheet: Sheet) -> List<Stroke> {
-  lower_back = sheet.origin + sheet.ahead * 27.0 + up * 16.0
+  backrest = Sheet {
+    ..sheet,
+    origin: sheet.origin + sheet.ahead * 26.0,
+    ahead: up,
+    blur: sheet.blur * 2.0,
+  }
+
   [
-    sheet.stroke((-7.0, 4.0), (7.0, 4.0), 6.0),
-    sheet.stroke((-8.5, 4.0), (-12.0, -22.0), 3.0),
-    sheet.stroke((8.5, 4.0), (12.0, -22.0), 3.0),
-    Stroke {
-      segment: Segment { from: lower_back, to: lower_back + up * 16.0 * sheet.scale },
-      radius: 8.0 * sheet.scale,
-      blur: sheet.blur * 1.5,
-    },
+    sheet.stroke((-8.0, 4.0), (8.0, 4.0), 5.0),
+    sheet.stroke((-9.0, 4.0), (-11.0, -22.0), 2.5).lightly(),
+    sheet.stroke((9.0, 4.0), (11.0, -22.0), 2.5).lightly(),
+    backrest.stroke((-10.0, 32.0), (10.0, 32.0), 6.0).lightly(),
+    backrest.stroke((-5.0, 20.0), (5.0, 20.0), 6.0).lightly(),
   ]
 }
 
@@ -80,9 +85,9 @@ fn curled_cat(sheet: Sheet) -> List<Stroke> {
   [
     sheet.stroke((0.0, 1.0), (3.0, 1.0), 8.5),
     sheet.stroke((-11.0, -4.0), (-11.0, -4.0), 4.0),
-    sheet.stroke((11.0, -2.0), (14.0, -12.0), 0.3),
-    sheet.stroke((14.0, -12.0), (6.0, -17.0), 0.3),
-    sheet.stroke((6.0, -17.0), (-6.0, -17.0), 0.3),
+    sheet.stroke((11.0, -2.0), (14.0, -12.0), 0.3).lightly(),
+    sheet.stroke((14.0, -12.0), (6.0, -17.0), 0.3).lightly(),
+    sheet.stroke((6.0, -17.0), (-6.0, -17.0), 0.3).lightly(),
   ]
 }
 

@@ -10,11 +10,11 @@ pub fn rgb(hex: Int) -> Color {
 // Most of the range goes to the few degrees round the air's temperature, where the faint traces
 // are.
 pub const stops: List<(F64, Int)> = [
-  (9.0, 0x000208),
-  (12.5, 0x02124a),
-  (14.5, 0x0f1b7a),
-  (16.0, 0x3a1a8f),
-  (17.2, 0x71209b),
+  (9.0, 0x000104),
+  (12.5, 0x010b33),
+  (14.5, 0x09145c),
+  (16.0, 0x261476),
+  (17.2, 0x621e94),
   (18.4, 0xad2a8c),
   (20.0, 0xe04553),
   (22.0, 0xf7791a),

@@ -7,7 +7,7 @@ import ./household { Resident }
 import ./things { Thing }
 
 // The lie has to miss the bang by this many seconds, so that nobody has to squint at the timeline.
-const clear_gap = 30
+pub const clear_gap = 30
 
 // `bang` is when the dial was turned.
 pub type Case {

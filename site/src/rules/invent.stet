@@ -1,6 +1,6 @@
 // Makes up the cases. This only proposes evenings, and `Case.of` decides whether one is fair.
 import random { Rng }
-import ./case { Case }
+import ./case { Case, clear_gap }
 import ./cooling { Age }
 import ./evening { Alibi, Evening, Touch }
 import ./evidence { is_borne_out, reading_of }
@@ -30,14 +30,23 @@ const time_between = 50
 // The last one out shuts the front door this long ago.
 const door_shut = 15
 
+// With this seed, everyone is guilty at least once in the first five cases.
+const seed = 9
+
 // The same number always gives the same case.
 pub fn invent_case(number: CaseNumber) -> Case {
-  var rng = random.new(number)
+  var rng = random.stream(seed, number)
   twist = twist_of(number)
   loop {
     case = Case.of(propose(edit rng, twist)) else continue
-    if has_twist(case, twist) { return case }
+    if has_no_witnesses(case) and has_twist(case, twist) { return case }
   }
+}
+
+// Two people who were in one room at the bang could just vouch for each other.
+fn has_no_witnesses(case: Case) -> Bool {
+  at_the_bang = case.evening.touches.filter(it => it.who != :cat and it.age == case.bang)
+  Set.of(at_the_bang.map(it => it.thing.room)).size == at_the_bang.size
 }
 
 fn has_twist(case: Case, twist: Twist) -> Bool {
@@ -58,8 +67,14 @@ fn seems_innocent(case: Case, resident: Resident) -> Bool {
   is_borne_out(case.evening.alibi_of(resident), case.evening, [])
 }
 
+// Whether a quirk throws a true alibi off by enough to see on the timeline.
 fn frames_someone(case: Case) -> Bool {
-  Resident.all.any(it => it != case.culprit and not seems_innocent(case, it))
+  dial = reading_of(case.evening, :dial, [])
+  Resident.all.any(resident => {
+    thing = case.proof_of_alibi(resident) else return false
+    gap = reading_of(case.evening, thing, []).gap_to(dial) else return false
+    gap >= clear_gap and not seems_innocent(case, resident)
+  })
 }
 
 fn propose(edit rng: Rng, twist: Twist) -> Evening {

@@ -17,7 +17,7 @@ pub view Plan() {
         style.height="{percent(F64(room.south - room.north), house_depth)}%"
         on.click={walk.go_to_room(room)}
       >
-        {room.label}
+        if room == :bathroom { "bath" } else { {room.label} }
       </button>
     }
     <div

@@ -3,6 +3,13 @@ import browser
 import ../picture/camera { Camera, aspect }
 import ../picture/frame { Frame }
 import ../picture/thermal { Imager }
+import ../state/game
+import ../state/walk
+
+// The picture is coarse while she moves, and sharpens when she stops.
+const moving_width = 480
+const still_width = 1280
+const settling_time = 200ms
 
 // The memory for pictures of one size, which is kept from one to the next.
 pub type Screen { frame: Frame, pixels: List<u8> }
@@ -22,4 +29,26 @@ pub fn Screen.show(edit self, canvas: HTMLCanvasElement, edit imager: Imager, ca
   }
 
   pen.put_image_data(ImageData(Uint8ClampedArray(@pixels), @frame.width, @frame.height), 0, 0)
+}
+
+pub fn keep_painted(canvas: HTMLCanvasElement) {
+  var imager = Imager(game.heat), coarse = Screen(moving_width), fine = Screen(still_width)
+  loop {
+    camera = walk.camera
+    coarse.show(canvas, edit imager, camera)
+    if await stays_still(camera) {
+      fine.show(canvas, edit imager, camera)
+      await until walk.camera != camera
+    }
+  }
+}
+
+fn stays_still(camera: Camera) -> Bool {
+  since = Clock.monotonic()
+  while Clock.monotonic() - since < settling_time {
+    _ = await Window.next_frame()
+    if walk.camera != camera { return false }
+  }
+
+  true
 }

@@ -12,5 +12,6 @@ canvas {
   width: 100%;
   height: 100%;
   touch-action: none;
-  cursor: grab;
+  cursor: none;
+  outline-offset: -3px;
 }

@@ -1,15 +1,11 @@
 // The view through the thermal camera.
 import browser
-import ../picture/camera { Camera }
-import ../picture/thermal { Imager }
-import ../state/game
+import ../state/inspection
 import ../state/walk
-import ./screen { Screen }
+import ./overlays { Meter, Rings, Scale }
+import ./screen { keep_painted }
 
-// The picture is coarse while she moves, and sharpens when she stops.
-const moving_width = 480
-const still_width = 1280
-const settling_time = 200ms
+const middle = (0.5, 0.5)
 
 // A press that moves fewer pixels than this is a click, and not a drag.
 const click_slack = 6.0
@@ -22,7 +18,11 @@ data Press { pointer: Int, moved: F64 = 0.0 }
 pub view Viewfinder() {
   var press: Press? = none
 
-  fn drag(event: PointerEvent) {
+  // The spot meter follows the mouse, and otherwise stays in the middle.
+  var aim = middle
+
+  fn move(event: PointerEvent) {
+    if not event.touch { @aim = fractions(event) }
     held = @press else return
     if event.id != held.pointer { return }
     moved = held.moved + event.dx.abs() + event.dy.abs()
@@ -31,37 +31,34 @@ pub view Viewfinder() {
     walk.look(-event.dx / event.width * drag_turn, event.dy / event.width * drag_turn)
   }
 
+  fn let_go(event: PointerEvent) {
+    held = @press else return
+    if event.id != held.pointer { return }
+    @press = none
+    if held.moved >= click_slack { return }
+    @aim = fractions(event)
+    inspection.pick_at(@aim.0, @aim.1)
+  }
+
   <div class="viewfinder">
     <canvas
       role="img"
+      tabindex="0"
       aria-label="The thermal view of the {walk.walker.room().label}"
       on.mount={await keep_painted(element)}
       on.pointerdown={if event.button == 0 { @press = Press { pointer: event.id } }}
-      on.pointermove={drag(event)}
-      on.pointerup={@press = none}
+      on.pointermove={move(event)}
+      on.pointerup={let_go(event)}
       on.pointercancel={@press = none}
+      on.pointerleave={@aim = middle}
+      on.keydown.enter={inspection.pick_at(@aim.0, @aim.1)}
     ></canvas>
+    <Meter x={@aim.0} y={@aim.1}/>
+    <Rings/>
+    <Scale/>
   </div>
 }
 
-fn keep_painted(canvas: HTMLCanvasElement) {
-  var imager = Imager(game.heat), coarse = Screen(moving_width), fine = Screen(still_width)
-  loop {
-    camera = walk.camera
-    coarse.show(canvas, edit imager, camera)
-    if await stays_still(camera) {
-      fine.show(canvas, edit imager, camera)
-      await until walk.camera != camera
-    }
-  }
-}
-
-fn stays_still(camera: Camera) -> Bool {
-  since = Clock.monotonic()
-  while Clock.monotonic() - since < settling_time {
-    _ = await Window.next_frame()
-    if walk.camera != camera { return false }
-  }
-
-  true
+fn fractions(event: PointerEvent) -> (F64, F64) {
+  ((event.x / event.width).clamp(0.0, 1.0), (event.y / event.height).clamp(0.0, 1.0))
 }

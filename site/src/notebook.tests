@@ -1,0 +1,97 @@
+// Taking readings and logging quirks. In case 1, Dad turned the dial 241 seconds ago, and in case
+// 2, Juno turned it 338 seconds ago.
+import test_tabs { BrowserTab, css, role, wait }
+import ./playing { click_place, open_house, pixel_of, read_things, thermal_view }
+import ./rules/space { point }
+import ./rules/things { Thing }
+
+with test_tabs
+
+fn dates(tab: BrowserTab) -> List<Text> { tab.texts(css(".reading .when span")) }
+
+test "the page opens on four denials, and says where to start" {
+  tab = open_house()
+  expect tab.texts(css(".statement strong")) == [
+    "leaning on the bathroom basin",
+    "tuning the radio",
+    "counting the biscuits in the jar",
+    "dozing in the armchair",
+  ]
+  expect tab.has_text(css(".advice"), "Read its dial") and dates(tab) == []
+}
+
+test "the timeline dates each reading once, in order, and shows up the lie" {
+  tab = open_house()
+  read_things(tab, [:radio, :wardrobe, :dial, :fridge, :sofa, :radio, :toy_chest])
+  expect tab.texts(css(".reading b"))
+    == ["Thermostat dial", "Toy chest", "Sofa", "Radio", "Fridge door", "Wardrobe door"]
+
+  // These were let go 4:01, 5:32, 4:01 and 2:41 ago.
+  expect dates(tab) == [
+    "4:06–3:56 ago", "5:39–5:25 ago", "4:08–3:54 ago", "2:44–2:38 ago", "too faint to date",
+    "no print",
+  ]
+  expect tab.texts(css(".is-cat b")) == ["Sofa"]
+
+  // The radio's bar is 161 seconds from the right of a track that spans 600.
+  (track, bar) = (tab.bounding_boxes(css(".track"))[3], tab.bounding_boxes(css(".bar"))[3])
+  expect ((bar.x + bar.width / 2.0 - track.x) / track.width).is_near(1.0 - 161.0 / 600.0, 0.015)
+}
+
+test "logging a pipe corrects the date that it had skewed" {
+  tab = open_house(case_number: 2)
+  read_things(tab, [:dial, :biscuit_jar])
+  expect tab.has_text(css(".advice"), "Something is warming the biscuit jar")
+  expect tab.texts(css(".is-doubtful b")) == ["Biscuit jar"]
+
+  // The print has 1.4° left and the pipe adds 0.84°, which on china would be 265 seconds old.
+  expect dates(tab) == ["5:46–5:30 ago", "4:32–4:19 ago"]
+
+  click_place(tab, :kitchen, point(150, 6, 180))
+  expect tab.texts(css(".quirk.is-logged")) == ["Pipe behind the tiles"]
+    and tab.is_visible("1 of 4")
+  expect dates(tab) == ["5:46–5:30 ago", "5:49–5:28 ago"] and tab.count(css(".is-doubtful")) == 0
+}
+
+test "the picture and the meter show the pipe, and Enter logs it" {
+  tab = open_house()
+  (x, y) = pixel_of(tab, :hall, point(520, 525))
+  (bare_x, bare_y) = pixel_of(tab, :hall, point(520, 386, 200))
+  expect tab.color_at(css(thermal_view), x, y).r > 240
+  expect tab.color_at(css(thermal_view), bare_x, bare_y).r < 100
+
+  // The air is 18°, the floor there is 1.9° below that, and the pipe adds 8°.
+  tab.point_at(css(thermal_view), x, y)
+  expect tab.texts(css(".meter b")) == ["24.1°"] and tab.is_visible("That's odd. Click to log it.")
+  tab.press_in(css(thermal_view), "enter")
+  expect tab.texts(css(".meter span")) == ["Buried heating pipe"] and tab.is_visible("1 of 3")
+}
+
+test "time holds still while she looks" {
+  tab = open_house()
+  read_things(tab, [:dial])
+  (x, y) = pixel_of(tab, :hall, Thing.dial.spot())
+  wait(1s)
+  before = (tab.color_at(css(thermal_view), x, y), dates(tab))
+  wait(2h)
+  read_things(tab, [:dial])
+  wait(1s)
+  expect (tab.color_at(css(thermal_view), x, y), dates(tab)) == before
+  tab.reload()
+  wait(1s)
+  expect (tab.color_at(css(thermal_view), x, y), dates(tab)) == before
+}
+
+test "whom she believes is kept, and can be changed" {
+  tab = open_house()
+  tab.click("Believe Gran")
+  tab.click("Believe Pip")
+  tab.click("Believe Pip")
+  tab.reload()
+  expect tab.is_checked("Believe Gran") and not tab.is_checked("Believe Pip")
+}
+
+test "saved notes that can't be read give a fresh first case" {
+  tab = open_house(case_number: 5000)
+  expect tab.has_text(css(".advice"), "Read its dial") and tab.is_visible("0 of 3")
+}

@@ -1,0 +1,55 @@
+// How times, temperatures and alibis are put into words.
+import ../rules/cooling { Period, degree }
+import ../rules/evening { Alibi }
+import ../rules/evidence { Reading }
+import ../rules/things { Pastime }
+
+pub fn clock(seconds: Int) -> Text { "{seconds / 60}:{(seconds % 60).zero_pad(2)}" }
+
+pub fn degrees(temperature: Int) -> Text { "{(F64(temperature) / F64(degree)).to_fixed(1)}°" }
+
+pub fn span(period: Period) -> Text { "{clock(period.oldest)}–{clock(period.newest)} ago" }
+
+pub fn capitalized(text: Str) -> Text {
+  text.first_bytes(1).upper_ascii() + text[min(1, text.size)..]
+}
+
+// What follows "At the bang I was".
+pub fn activity(alibi: Alibi) -> Text {
+  match alibi {
+    :at(thing) => thing.doing
+    :in_room(room) => "busy with something in the {room.label}"
+    :busy(pastime) => vaguely(pastime)
+  }
+}
+
+table vaguely(pastime: Pastime) -> Str {
+  :washing   => "washing or drying something"
+  :snacking  => "looking for food"
+  :sitting   => "on a seat somewhere"
+  :listening => "seeing about some music"
+  :searching => "rummaging through storage"
+  :passing   => "on my way out"
+}
+
+// The short form, for the timeline.
+pub fn date_of(reading: Reading) -> Text {
+  if reading.period is some(period) { return span(period) }
+  match reading.print {
+    :untouched => "no print"
+    :smudge => "too faint to date"
+    else => "can't be dated yet"
+  }
+}
+
+// What the player should do next.
+pub fn advice(readings: [Reading]) -> Text {
+  dial = readings.first_where(it => it.thing == :dial)?.period
+    else return "Someone has turned up the thermostat. Read its dial, in the hall, to learn when."
+  if readings.first_where(it => it.is_doubtful() and it.print == :human) is some(skewed) {
+    effect = if skewed.skew > 0 { "warming" } else { "chilling" }
+    return "Something is {effect} the {skewed.thing.label}, so its date is off. Find the source and click it."
+  }
+
+  "The bang was {span(dial)}. Three alibis have a print from just then. One doesn't."
+}

@@ -1,0 +1,17 @@
+import ../rules/evidence { reading_of }
+import ../rules/examples { dads_evening }
+import ../rules/things { Thing }
+
+expect clock(0) == "0:00" and clock(65) == "1:05" and clock(600) == "10:00"
+expect degrees(18_240) == "18.2°" and degrees(-860) == "-0.9°"
+expect capitalized("sofa") == "Sofa" and capitalized("") == ""
+
+fn advice_after(things: [Thing]) -> Text {
+  advice(things.map(it => reading_of(dads_evening(), it, [])))
+}
+
+test "the advice is to read the dial, and then to clear up any doubt" {
+  expect advice_after([:fridge]).starts_with("Someone has turned up")
+  expect advice_after([:dial, :fridge]).starts_with("The bang was 3:24–3:16 ago.")
+  expect advice_after([:dial, :armchair]).starts_with("Something is warming the armchair")
+}

@@ -1,0 +1,47 @@
+// Steps that the page's tests share.
+import test_tabs { BrowserTab, css, open_blank_tab, wait }
+import ./play/walker { Walker }
+import ./rules/rooms { Room }
+import ./rules/space { Point }
+import ./rules/things { Thing }
+
+pub const thermal_view = ".viewfinder canvas"
+
+// Every frame has to be painted, so the tests ask for few. With less motion, a walk is instant.
+pub fn open_house(case_number: Int = 1, is_animated: Bool = false) -> BrowserTab {
+  tab = open_blank_tab()
+  tab.set_frame_rate(10)
+  tab.set_reduced_motion(not is_animated)
+  if case_number != 1 {
+    tab.store(:local, "house-in-heat", `{"open":` + "{case_number}" + `,"notebooks":[]}`)
+  }
+
+  tab.visit("/")
+  tab
+}
+
+pub fn read_things(tab: BrowserTab, things: [Thing]) {
+  for thing in things {
+    tab.click("Go to the {thing.room.label}")
+    tab.click("Read the {thing.label}")
+  }
+}
+
+// Where a place is in the picture, in pixels, just after she has been sent to a room.
+pub fn pixel_of(tab: BrowserTab, room: Room, place: Point) -> (F64, F64) {
+  var walker = Walker()
+  walker.go_to_room(room)
+  walker.finish_errand()
+  (x, y) = walker.camera().project(place) else panic("it's behind her")
+  picture = tab.bounding_box(css(thermal_view))
+  (x * picture.width, y * picture.height)
+}
+
+pub fn click_place(tab: BrowserTab, room: Room, place: Point) {
+  tab.click("Go to the {room.label}")
+  (x, y) = pixel_of(tab, room, place)
+  tab.point_at(css(thermal_view), x, y)
+  tab.pointer_down()
+  tab.pointer_up()
+  wait(100ms)
+}

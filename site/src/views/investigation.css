@@ -1,0 +1,33 @@
+.scene { position: relative; }
+
+.advice {
+  position: absolute;
+  z-index: 1;
+  top: 10px;
+  left: 50%;
+  width: max-content;
+  max-width: 94%;
+  margin: 0;
+  padding: 5px 14px;
+  translate: -50%;
+  border-radius: 16px;
+  background: #0d0a1ac4;
+  font-size: 0.85rem;
+  text-align: center;
+  pointer-events: none;
+}
+
+.plan-holder {
+  position: absolute;
+  bottom: 10px;
+  left: 10px;
+  width: clamp(190px, 22%, 240px);
+  border-radius: 4px;
+  background: #0d0a1ac4;
+}
+
+@media (width < 760px) {
+  .scene { display: grid; gap: 8px; }
+  .advice { position: static; width: auto; max-width: none; min-height: 3em; padding: 0; translate: none; }
+  .plan-holder { position: static; justify-self: center; width: 220px; }
+}

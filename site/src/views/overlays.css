@@ -1,0 +1,67 @@
+.meter {
+  position: absolute;
+  width: 22px;
+  height: 22px;
+  translate: -50% -50%;
+  background:
+    linear-gradient(90deg, white 35%, transparent 0 65%, white 0) center / 100% 2px no-repeat,
+    linear-gradient(white 35%, transparent 0 65%, white 0) center / 2px 100% no-repeat;
+  filter: drop-shadow(0 1px 2px #000a);
+  pointer-events: none;
+}
+
+.meter p {
+  position: absolute;
+  top: 22px;
+  left: 22px;
+  display: grid;
+  margin: 0;
+  font-size: 0.75rem;
+  line-height: 1.25;
+  white-space: nowrap;
+}
+
+.meter.is-leftward p { left: auto; right: 22px; text-align: right; }
+.meter.is-upward p { top: auto; bottom: 22px; }
+.meter b { font: 600 1.05rem var(--font-figures); }
+.meter.is-curious p { padding: 4px 8px; border-radius: 6px; background: #0d0a1ad9; }
+.meter em { color: var(--warm); font-style: normal; font-weight: 600; }
+
+.ring {
+  position: absolute;
+  width: 58px;
+  height: 58px;
+  padding: 0;
+  translate: -50% -50%;
+  border: 1.5px solid #ffffffb0;
+  border-radius: 50%;
+  background: none;
+  color: white;
+  cursor: pointer;
+}
+
+.ring:hover, .ring:focus-visible { border-color: white; box-shadow: 0 0 0 4px #ffffff30; }
+.ring.is-read { border: 1.5px dashed #ffffff60; }
+
+.ring span {
+  position: absolute;
+  bottom: 100%;
+  left: 50%;
+  translate: -50% -3px;
+  font-size: 0.75rem;
+  white-space: nowrap;
+  text-shadow: 0 1px 3px #000;
+}
+
+.ring.is-read span::before { content: "✓ "; }
+
+.scale { position: absolute; top: 22%; right: 10px; height: 56%; pointer-events: none; }
+.scale rect { stroke: #ffffff70; }
+.scale text { fill: #ffffffd0; font: 9px var(--font-figures); text-anchor: end; }
+
+@media (width < 640px) {
+  .ring { width: 40px; height: 40px; }
+  .ring span, .meter p { font-size: 0.65rem; }
+  .meter b { font-size: 0.85rem; }
+  .scale { display: none; }
+}

@@ -1,0 +1,16 @@
+ul { display: flex; flex-wrap: wrap; gap: 6px; margin: 0; padding: 0; list-style: none; }
+
+.quirk {
+  display: flex;
+  gap: 5px;
+  align-items: center;
+  margin: 0;
+  padding: 3px 10px 3px 8px;
+  border: 1px dashed var(--line-strong);
+  border-radius: 99px;
+  color: var(--ink-soft);
+  font-size: 0.76rem;
+}
+
+.is-logged { border: 1px solid; color: var(--cold); }
+.is-logged.is-warm { color: var(--warm); }

@@ -1,0 +1,29 @@
+ol { margin: 0; padding: 0; list-style: none; }
+
+.reading, .axis { display: grid; grid-template-columns: 7.6rem 1fr 6.1rem; gap: 0 6px; }
+.reading { margin: 0; font-size: 0.8rem; line-height: 1.15; }
+
+.axis { color: var(--ink-soft); font-size: 0.66rem; }
+.axis span { grid-area: 1 / 2; }
+.axis span + span { text-align: right; }
+
+.what, .when { display: grid; align-content: center; min-height: 2.1rem; }
+.what b { font-weight: 600; }
+small { color: var(--ink-soft); font-size: 0.68rem; }
+.when { font-size: 0.74rem; font-variant-numeric: tabular-nums; text-align: right; }
+
+/* There's a line for each minute. */
+.track {
+  position: relative;
+  border-right: 1px solid var(--line);
+  background: linear-gradient(90deg, var(--line) 1px, transparent 0) 0 0 / 10% 100%;
+}
+
+.track i { position: absolute; min-width: 4px; transition: left 0.7s, right 0.7s; }
+.bang { top: 0; bottom: 0; background: #ffffff38; }
+.bar { top: 27%; bottom: 27%; border-radius: 2px; background: var(--warm); }
+
+.is-doubtful .bar { background: none; outline: 1.5px dashed var(--cold); }
+.is-doubtful .when { color: var(--cold); }
+.is-doubtful .when small { color: inherit; }
+.is-cat .bar { background: var(--ink-soft); }

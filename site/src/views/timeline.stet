@@ -1,0 +1,61 @@
+// The player's readings, each drawn as the stretch of time in which its thing was let go.
+import icons { Icon }
+import ../play/words { capitalized, date_of }
+import ../rules/cooling { Period, story_length }
+import ../rules/evidence { Reading }
+import ../state/game
+
+// Time runs from ten minutes ago at the left to now at the right.
+fn percent_along(age: Int) -> F64 {
+  (F64(story_length - age) * 100.0 / F64(story_length)).round_to(2)
+}
+
+pub view Timeline() {
+  bang = game.readings.first_where(it => it.thing == :dial)?.period
+
+  <section aria-labelledby="timeline">
+    <h2 id="timeline">"When each thing was let go"</h2>
+    if game.readings.is_empty() {
+      <p class="nothing-yet">"Click a ring in the thermal view, and its print is dated here."</p>
+    } else {
+      <div class="axis" aria-hidden="true"><span>"10 min ago"</span><span>"now"</span></div>
+      <ol>
+        for reading in game.readings key reading.thing { <Row reading={reading} bang={bang}/> }
+      </ol>
+    }
+  </section>
+}
+
+view Row(reading: Reading, bang: Period?) {
+  thing = reading.thing
+  is_doubtful = reading.is_doubtful() and reading.print is :human | :feline
+
+  <li class="reading" class.is-doubtful={is_doubtful} class.is-cat={reading.print == :feline}>
+    <div class="what">
+      <b>{capitalized(thing.label)}</b>
+      <small>
+        if thing == :dial { "the bang" } else { "{thing.room.label} · {thing.pastime.label}" }
+      </small>
+    </div>
+    <div class="track">
+      if bang is some(period) { <Stretch period={period} class="bang"/> }
+      if reading.period is some(period) { <Stretch period={period} class="bar"/> }
+    </div>
+    <div class="when">
+      <span>{date_of(reading)}</span>
+      if reading.print == :feline {
+        <small><Icon name={icons.cat}/>" the cat"</small>
+      } else if is_doubtful {
+        <small>"skewed"</small>
+      }
+    </div>
+  </li>
+}
+
+view Stretch(period: Period, ...i) {
+  <i
+    style.left="{percent_along(period.oldest)}%"
+    style.right="{(100.0 - percent_along(period.newest)).round_to(2)}%"
+    ...
+  ></i>
+}
