@@ -95,3 +95,30 @@ test "saved notes that can't be read give a fresh first case" {
   tab = open_house(case_number: 5000)
   expect tab.has_text(css(".advice"), "Read its dial") and tab.is_visible("0 of 3")
 }
+
+test "a reading's card has a photo, and says how its warmth gives its age" {
+  tab = open_house()
+  read_things(tab, [:radio])
+
+  // Plastic keeps 0.9955^161 of its 12°, which is 5.8°.
+  expect tab.texts(css(".finding p")) == [
+    "Plastic, which cools steadily",
+    "The print of a hand, 5.7° warmer than it should be. It was let go 2:44–2:38 ago.",
+  ]
+  expect tab.texts(css(".marker text")) == ["+5.7°", "about 2:41 ago"]
+  expect tab.attribute(css(".marker circle"), "cx") == "92.4"
+  expect tab.color_at(css(".finding canvas"), 100.0, 72.0).r > 230
+
+  read_things(tab, [:wardrobe])
+  expect tab.has_text(css(".account"), "There's no print") and tab.count(css(".marker")) == 0
+  expect tab.color_at(css(".finding canvas"), 100.0, 72.0).r < 130
+}
+
+test "a quirk's card says which readings it has corrected" {
+  tab = open_house(case_number: 2)
+  read_things(tab, [:biscuit_jar])
+  expect tab.texts(css(".doubt")) == ["Something that you haven't logged is warming it."]
+  click_place(tab, :kitchen, point(150, 6, 180))
+  expect tab.texts(css(".correction"))
+    == ["It warms the biscuit jar by 0.8°, and your reading now allows for that."]
+}

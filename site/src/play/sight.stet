@@ -3,8 +3,8 @@ import ../heat/heat { Heat }
 import ../picture/camera { Camera, Hit, first_hit }
 import ../rules/cooling { degree }
 import ../rules/sources { Fixture, Quirk, fixture_source, quirk_source }
-import ../rules/space { Point }
-import ../rules/things { Thing }
+import ../rules/space { Point, up }
+import ../rules/things { Thing, placing }
 
 // Nothing can be logged from further than this, in centimeters.
 const range = 620.0
@@ -70,4 +70,20 @@ pub fn targets_in(camera: Camera) -> List<Target> {
     hit = try first_hit(camera.eye, thing.spot() - camera.eye)
     if hit.part.thing == thing { Target { thing, x, y } } else { none }
   })
+}
+
+// Where a thing's photo is taken from.
+pub fn close_up(thing: Thing) -> Camera {
+  site = placing(thing)
+  (back, above) = if thing.is_seat() {
+    (85.0, 100.0)
+  } else if site.side == :top {
+    (35.0, 60.0)
+  } else {
+    (65.0, 15.0)
+  }
+
+  ahead = site.facing.outward()
+  eye = site.spot + ahead * back + ahead.to_the_right() * (back / 4.0) + up * above
+  Camera.aimed(eye, site.spot + up * 3.0, 1.0)
 }

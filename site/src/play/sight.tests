@@ -43,3 +43,9 @@ test "the buried pipe is only floor until it's logged, and then she can walk on 
   expect after.name == "Buried heating pipe" and after.subject is :floor(_)
   expect before.temperature == after.temperature and after.temperature > 23 * degree
 }
+
+test "nothing is in the way of a thing's photo" {
+  for thing in Thing.all {
+    expect targets_in(close_up(thing)).any(it => it.thing == thing)
+  }
+}

@@ -42,13 +42,37 @@ pub fn date_of(reading: Reading) -> Text {
   }
 }
 
+// The long form, for a reading's own card.
+pub fn account_of(reading: Reading) -> Text {
+  print = match reading.print {
+    :untouched =>
+      return "There's no print here. Either nobody touched it, or it has cooled completely."
+    :smudge => return "This was touched, but the print has faded too far to date."
+    :feline => "A round patch with a tail"
+    :human if reading.thing.is_seat() => "The shape of someone sitting"
+    :human => "The print of a hand"
+  }
+
+  seen = "{print}, {degrees(reading.warmth)} warmer than it should be."
+  period = reading.period else return "{seen} No touch alone would leave that."
+  "{seen} It {if reading.is_doubtful() { "seems to have been" } else { "was" }} let go {span(period)}."
+}
+
+pub fn warning_for(reading: Reading) -> Text? {
+  if not reading.is_doubtful() { return none }
+  "Something that you haven't logged is {effect_of(reading)} it."
+}
+
+fn effect_of(reading: Reading) -> Str {
+  if reading.skew > 0 { "warming" } else { "chilling" }
+}
+
 // What the player should do next.
 pub fn advice(readings: [Reading]) -> Text {
   dial = readings.first_where(it => it.thing == :dial)?.period
     else return "Someone has turned up the thermostat. Read its dial, in the hall, to learn when."
   if readings.first_where(it => it.is_doubtful() and it.print == :human) is some(skewed) {
-    effect = if skewed.skew > 0 { "warming" } else { "chilling" }
-    return "Something is {effect} the {skewed.thing.label}, so its date is off. Find the source and click it."
+    return "Something is {effect_of(skewed)} the {skewed.thing.label}, so its date is off. Find the source and click it."
   }
 
   "The bang was {span(dial)}. Three alibis have a print from just then. One doesn't."

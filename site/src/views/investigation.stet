@@ -1,6 +1,7 @@
 // The screen on which a case is worked out.
 import ../play/words { advice }
 import ../state/game
+import ./finding { LatestFinding }
 import ./plan { Plan }
 import ./quirks { Quirks }
 import ./statements { Statements }
@@ -15,6 +16,7 @@ pub view Investigation() {
         <Viewfinder/>
         <div class="plan-holder"><Plan/></div>
       </div>
+      <LatestFinding/>
     </div>
     <aside class="notebook" aria-label="Notebook">
       <Statements/>

@@ -37,7 +37,7 @@ pub view Rings() {
       aria-label="Read the {target.thing.label}"
       style.left="{percent(target.x)}%"
       style.top="{percent(target.y)}%"
-      on.click={inspection.pick(:thing(target.thing))}
+      on.click={inspection.read_thing(target.thing)}
     >
       <span>{target.thing.label}</span>
     </button>

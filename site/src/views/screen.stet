@@ -11,6 +11,8 @@ const moving_width = 480
 const still_width = 1280
 const settling_time = 200ms
 
+const photo_width = 400
+
 // The memory for pictures of one size, which is kept from one to the next.
 pub type Screen { frame: Frame, pixels: List<u8> }
 
@@ -51,4 +53,9 @@ fn stays_still(camera: Camera) -> Bool {
   }
 
   true
+}
+
+pub fn take_photo(canvas: HTMLCanvasElement, camera: Camera) {
+  var imager = Imager(game.heat), screen = Screen(photo_width)
+  screen.show(canvas, edit imager, camera)
 }

@@ -1,0 +1,75 @@
+// The card below the thermal view, which explains what she logged last.
+import browser
+import ../play/words { account_of, capitalized, degrees, warning_for }
+import ../rules/cooling { camera_error }
+import ../rules/evidence { reading_of }
+import ../rules/sources { Quirk, quirk_source }
+import ../rules/things { Thing }
+import ../state/game
+import ../state/inspection
+import ./curves { Curves }
+import ./screen { take_photo }
+
+pub view LatestFinding() {
+  <section class="finding" aria-label="Latest finding" aria-live="polite">
+    if inspection.latest is some(finding) {
+      <canvas
+        key={finding.topic}
+        role="img"
+        aria-label="A thermal photo of it"
+        on.mount={take_photo(element, finding.camera)}
+      ></canvas>
+      match finding.topic {
+        :thing(thing) => <ThingCard thing={thing}/>
+        :quirk(quirk) => <QuirkCard quirk={quirk}/>
+      }
+    } else {
+      <Introduction/>
+    }
+  </section>
+}
+
+view Introduction() {
+  <div class="words">
+    <h2>"Who touched the thermostat?"</h2>
+    <p>
+      "When the dial turned, the old boiler went " <em>"bang"</em>
+      ", and everyone let go of whatever they were touching. Now they're all in the garden, and you have the house and a thermal camera. A print starts to cool when it's let go, so its warmth is a clock."
+    </p>
+    <p class="controls">
+      <b>"Drag"</b>
+      " to look. "
+      <b>"Click"</b>
+      " the floor or the plan to walk, a ring to read a print, and any odd hot or cold patch to log it."
+    </p>
+  </div>
+  <Curves reading={none}/>
+}
+
+view ThingCard(thing: Thing) {
+  reading = reading_of(game.case.evening, thing, game.logged)
+
+  <div class="words">
+    <h2>{capitalized(thing.label)}</h2>
+    <p class="kind">"{capitalized(thing.material.name)}, which {thing.material.pace}"</p>
+    <p class="account">{account_of(reading)}</p>
+    if warning_for(reading) is some(warning) { <p class="doubt">{warning}</p> }
+  </div>
+  <Curves reading={reading}/>
+}
+
+view QuirkCard(quirk: Quirk) {
+  <div class="words">
+    <h2>{quirk.label}</h2>
+    <p class="kind">"A quirk of the {quirk.room.label}"</p>
+    <p>{quirk.remark}</p>
+    for reading in game.readings key reading.thing {
+      effect = quirk_source(quirk).warmth_at(reading.thing.spot())
+      if effect.abs() >= camera_error {
+        <p class="correction">
+          "It {if effect > 0 { "warms" } else { "chills" }} the {reading.thing.label} by {degrees(effect.abs())}, and your reading now allows for that."
+        </p>
+      }
+    }
+  </div>
+}
