@@ -1,11 +1,27 @@
-import ./state/walk
+import widgets/dialog
+import ./state/game
+import ./views/case_picker { CasePicker }
 import ./views/investigation { Investigation }
+import ./views/verdict { Verdict }
+import ./state/walk
 
 view Page() {
-  <main class="page dark" on.keydown={walk.press(event)} on.keyup={walk.release(event)}>
+  <main
+    class="page dark"
+    on.keydown={if game.notebook.accused is none { walk.press(event) }}
+    on.keyup={walk.release(event)}
+  >
     <header>
       <h1>"The House in " <span>"Heat"</span></h1>
+      <CasePicker/>
     </header>
-    <Investigation/>
+    if game.notebook.accused is some(accused) {
+      <div class="spread" key={game.number}>
+        <aside class="notebook" aria-label="Verdict"><Verdict accused={accused}/></aside>
+      </div>
+    } else {
+      <Investigation key={game.number}/>
+    }
+    <dialog.ConfirmDialog/>
   </main>
 }

@@ -64,7 +64,7 @@ test "the picture and the meter show the pipe, and Enter logs it" {
   tab.point_at(css(thermal_view), x, y)
   expect tab.texts(css(".meter b")) == ["24.1°"] and tab.is_visible("That's odd. Click to log it.")
   tab.press_in(css(thermal_view), "enter")
-  expect tab.texts(css(".meter span")) == ["Buried heating pipe"] and tab.is_visible("1 of 3")
+  expect tab.texts(css(".surface")) == ["Buried heating pipe"] and tab.is_visible("1 of 3")
 }
 
 test "time holds still while she looks" {

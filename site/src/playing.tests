@@ -1,6 +1,7 @@
 // Steps that the page's tests share.
 import test_tabs { BrowserTab, css, open_blank_tab, wait }
 import ./play/walker { Walker }
+import ./rules/household { Resident }
 import ./rules/rooms { Room }
 import ./rules/space { Point }
 import ./rules/things { Thing }
@@ -44,4 +45,9 @@ pub fn click_place(tab: BrowserTab, room: Room, place: Point) {
   tab.pointer_down()
   tab.pointer_up()
   wait(100ms)
+}
+
+pub fn accuse(tab: BrowserTab, resident: Resident) {
+  tab.click("Accuse {resident.label}")
+  tab.click("It was {resident.label}")
 }

@@ -24,7 +24,7 @@ fn vantage(x: Int, y: Int, degrees: F64, pitch: F64) -> Vantage {
 }
 
 table vantage_of(room: Room) -> Vantage {
-  :kitchen      => vantage(325, 325, -121.0, -0.25)
+  :kitchen      => vantage(325, 345, -123.0, -0.3)
   :bathroom     => vantage(595, 355, -90.0, -0.25)
   :bedroom      => vantage(835, 345, -57.0, -0.25)
   :hall         => vantage(245, 495, -16.0, -0.27)

@@ -24,6 +24,11 @@ pub fn twist_of(number: CaseNumber) -> Twist {
   if number == 1 { :plain } else { Twist.all[1 + (number - 2) % 4] }
 }
 
+// A later case's title would give its twist away.
+pub fn title_of(number: CaseNumber) -> Str {
+  if number <= Twist.all.size { twist_of(number).title } else { "Another Warm Evening" }
+}
+
 // Nobody's touches are closer together than this, which leaves time to cross the house.
 const time_between = 50
 

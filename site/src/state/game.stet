@@ -23,3 +23,10 @@ pub fn write(entry: Entry) {
   open = @number
   @progress.change(it => it.notebooks.get_or_insert(open, Notebook()).write(entry))
 }
+
+pub fn open_case(next: CaseNumber) { @progress.change(it => it.open = next) }
+
+pub fn start_over() {
+  open = @number
+  @progress.change(it => { _ = it.notebooks.swap_remove(open) })
+}

@@ -84,3 +84,8 @@ pub fn go_to(place: Point) {
 fn skip_if_asked() {
   if Window.matches_media("(prefers-reduced-motion: reduce)") { @walker.finish_errand() }
 }
+
+pub fn return_to_hall() {
+  @walker = Walker()
+  release_all()
+}

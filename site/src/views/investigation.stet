@@ -1,6 +1,8 @@
 // The screen on which a case is worked out.
 import ../play/words { advice }
 import ../state/game
+import ../state/inspection
+import ../state/walk
 import ./finding { LatestFinding }
 import ./plan { Plan }
 import ./quirks { Quirks }
@@ -9,6 +11,11 @@ import ./timeline { Timeline }
 import ./viewfinder { Viewfinder }
 
 pub view Investigation() {
+  task arrive {
+    walk.return_to_hall()
+    inspection.forget()
+  }
+
   <div class="spread">
     <div class="stage">
       <div class="scene">

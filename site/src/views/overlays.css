@@ -12,8 +12,8 @@
 
 .meter p {
   position: absolute;
-  top: 22px;
-  left: 22px;
+  top: 1px;
+  left: 27px;
   display: grid;
   margin: 0;
   font-size: 0.75rem;
@@ -21,11 +21,23 @@
   white-space: nowrap;
 }
 
-.meter.is-leftward p { left: auto; right: 22px; text-align: right; }
-.meter.is-upward p { top: auto; bottom: 22px; }
-.meter b { font: 600 1.05rem var(--font-figures); }
+.meter.is-leftward p { left: auto; right: 27px; text-align: right; }
+.meter.is-upward p { top: auto; bottom: 1px; }
+.meter b { font: 600 0.9rem var(--font-figures); }
 .meter.is-curious p { padding: 4px 8px; border-radius: 6px; background: #0d0a1ad9; }
 .meter em { color: var(--warm); font-style: normal; font-weight: 600; }
+
+.surface {
+  position: absolute;
+  right: 10px;
+  bottom: 10px;
+  margin: 0;
+  padding: 3px 10px;
+  border-radius: 12px;
+  background: #0d0a1ac4;
+  font-size: 0.78rem;
+  pointer-events: none;
+}
 
 .ring {
   position: absolute;

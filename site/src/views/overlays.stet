@@ -22,10 +22,10 @@ pub view Meter(x: F64, y: F64) {
   >
     <p>
       <b>{degrees(seen.temperature)}</b>
-      <span>{capitalized(seen.name)}</span>
       if seen.subject is :quirk(_) { <em>"That's odd. Click to log it."</em> }
     </p>
   </div>
+  <p class="surface">{capitalized(seen.name)}</p>
 }
 
 // A button round each thing that's in view.

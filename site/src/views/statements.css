@@ -17,5 +17,6 @@ strong { color: var(--ink); }
 
 .choices { grid-area: choices; display: flex; gap: 10px; align-items: center; }
 .choices label { display: flex; gap: 4px; align-items: center; font-size: 0.72rem; }
+.choices button { min-height: 24px; height: 24px; padding: 0 9px; font-size: 0.72rem; }
 .is-believed :global(.portrait) { filter: grayscale(1); opacity: 0.5; }
 .is-believed strong { color: var(--ink-soft); font-weight: 400; }

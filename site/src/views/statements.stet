@@ -1,7 +1,9 @@
 // What each resident says.
+import widgets/dialog
 import ../play/words { activity }
 import ../rules/household { Resident }
 import ../state/game
+import ../state/walk
 import ./looks { Portrait }
 
 pub view Statements() {
@@ -11,6 +13,29 @@ pub view Statements() {
       for resident in Resident.all { <Statement resident={resident}/> }
     </ul>
   </section>
+}
+
+fn accuse(resident: Resident) {
+  // A dialog swallows the release of any key that's down.
+  walk.release_all()
+  number = game.number
+  left = game.unlogged.size
+  detail = "You get one accusation, and then the lights come on."
+    + (if left == 0 {
+      ""
+    } else {
+      " You still have {left.with_noun("quirk", "quirks")} to log."
+    })
+
+  is_sure = await dialog.confirm(
+    "Was it {resident.label}?",
+    detail: detail,
+    accept: "It was {resident.label}",
+    decline: "Keep looking",
+  )
+
+  // Another tab may have opened another case meanwhile.
+  if is_sure and game.number == number { game.write(:accusation(resident)) }
 }
 
 view Statement(resident: Resident) {
@@ -34,6 +59,9 @@ view Statement(resident: Resident) {
         />
         "Believe"
       </label>
+      <button class="small" aria-label="Accuse {resident.label}" on.click={await accuse(resident)}>
+        "Accuse"
+      </button>
     </div>
   </li>
 }

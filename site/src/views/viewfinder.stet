@@ -40,7 +40,7 @@ pub view Viewfinder() {
     inspection.pick_at(@aim.0, @aim.1)
   }
 
-  <div class="viewfinder">
+  <div class="viewfinder" on.pointerleave={@aim = middle}>
     <canvas
       role="img"
       tabindex="0"
@@ -50,7 +50,6 @@ pub view Viewfinder() {
       on.pointermove={move(event)}
       on.pointerup={let_go(event)}
       on.pointercancel={@press = none}
-      on.pointerleave={@aim = middle}
       on.keydown.enter={inspection.pick_at(@aim.0, @aim.1)}
     ></canvas>
     <Meter x={@aim.0} y={@aim.1}/>

@@ -1,0 +1,78 @@
+// Naming the culprit, and moving between cases. Case 1 is Dad's doing, and case 2 is Juno's.
+import test_tabs { BrowserTab, css, open_tab, wait }
+import ./playing { accuse, click_place, open_house, read_things }
+import ./rules/space { point }
+
+with test_tabs
+
+fn stars(tab: BrowserTab) -> List<Text> { tab.texts(css(".merits .is-earned")) }
+
+test "a thorough player earns all three stars, and goes on to a fresh case" {
+  tab = open_house()
+  click_place(tab, :hall, point(520, 525))
+  click_place(tab, :study, point(1005, 566, 170))
+  click_place(tab, :kitchen, point(215, 185))
+  read_things(tab, [:dial, :basin, :biscuit_jar, :armchair])
+  accuse(tab, :dad)
+  expect tab.is_visible("Yes, it was Dad.") and stars(tab).size == 3
+  expect tab.texts(css(".truth")) == [
+    "Let go of the basin at the bang, 4:01 ago.",
+    "Was at the thermostat, and let go of the radio 1:20 after the bang.",
+    "Let go of the biscuit jar at the bang, 4:01 ago.",
+    "Let go of the armchair at the bang, 4:01 ago.",
+  ]
+
+  tab.click("Take case 2")
+  expect tab.texts(css(".case-name")) == ["Case 2 Something in the Walls"]
+  expect tab.texts(css(".plan [aria-current]")) == ["hall"] and tab.count(css(".reading")) == 0
+  expect tab.is_visible("Who touched the thermostat?") and tab.is_visible("0 of 4")
+}
+
+test "a lucky guess earns one star, and a wrong one stands after a reload" {
+  tab = open_house()
+  accuse(tab, :dad)
+  expect stars(tab) == ["Named the culprit"]
+  tab.click("Next case")
+  accuse(tab, :pip)
+  tab.reload()
+  expect tab.is_visible("Not Pip. It was Juno.") and stars(tab) == []
+}
+
+test "she can think better of an accusation" {
+  tab = open_house()
+  tab.click("Accuse Gran")
+  expect tab.has_text(css("dialog"), "You still have 3 quirks to log.")
+  tab.click("Keep looking")
+  expect tab.count(css(".verdict")) == 0 and tab.is_enabled("Accuse Gran")
+}
+
+test "each case keeps its own notes, and starting over wipes just one" {
+  tab = open_house()
+  expect tab.is_disabled("Previous case")
+  read_things(tab, [:dial])
+  tab.click("Next case")
+  read_things(tab, [:dial, :bed])
+  accuse(tab, :juno)
+  tab.click("Start this one over")
+  expect tab.count(css(".reading")) == 0
+  tab.click("Previous case")
+  expect tab.texts(css(".reading .when span")) == ["4:06–3:56 ago"]
+}
+
+test "the last case has no next one" {
+  tab = open_house(case_number: 999)
+  accuse(tab, :gran)
+  expect tab.is_disabled("Next case") and tab.count(css(".onward button")) == 1
+}
+
+test "two tabs share one notebook, and an accusation never lands on another case" {
+  (first, second) = (open_house(), open_tab("/"))
+  first.click("Believe Gran")
+  second.click("Believe Pip")
+  expect first.is_checked("Believe Pip") and second.is_checked("Believe Gran")
+
+  first.click("Accuse Dad")
+  second.click("Next case")
+  if first.is_visible("It was Dad") { first.click("It was Dad") }
+  expect first.count(css(".verdict")) == 0 and first.is_visible("0 of 4")
+}

@@ -1,0 +1,61 @@
+// Who did it, how well the player did, and what everyone was really up to.
+import icons { Icon }
+import ../play/notebook { Merit }
+import ../play/verdict { truth_about }
+import ../play/words { activity }
+import ../rules/household { Resident }
+import ../rules/invent { CaseNumber }
+import ../state/game
+import ./looks { Portrait }
+
+pub view Verdict(accused: Resident) {
+  culprit = game.case.culprit
+
+  <section class="verdict" class.is-right={accused == culprit}>
+    <Portrait resident={culprit}/>
+    <h2 tabindex="-1" autofocus>
+      if accused == culprit {
+        "Yes, it was {culprit.label}."
+      } else {
+        "Not {accused.label}. It was {culprit.label}."
+      }
+    </h2>
+    <blockquote>"“{culprit.confession}”"</blockquote>
+    <ul class="merits">
+      for merit in Merit.all { <Star merit={merit}/> }
+    </ul>
+    <div class="onward">
+      if CaseNumber.of(game.number + 1) is some(next) {
+        <button class="primary" on.click={game.open_case(next)}>"Take case {next}"</button>
+      }
+      <button class="ghost" on.click={game.start_over()}>"Start this one over"</button>
+    </div>
+  </section>
+  <section aria-labelledby="truth">
+    <h2 id="truth">"What the prints said"</h2>
+    <ul class="truths">
+      for resident in Resident.all { <Truth resident={resident}/> }
+    </ul>
+  </section>
+}
+
+view Star(merit: Merit) {
+  is_earned = game.notebook.has_earned(merit, game.case)
+
+  <li class.is-earned={is_earned}>
+    <Icon name={icons.star} role="img" aria-label={if is_earned { "Earned" } else { "Missed" }}/>
+    {merit.label}
+  </li>
+}
+
+view Truth(resident: Resident) {
+  <li class.is-lie={resident == game.case.culprit}>
+    <Portrait resident={resident}/>
+    <div>
+      <p class="said">
+        <b>{resident.label}</b> " “I was {activity(game.case.evening.alibi_of(resident))}.”"
+      </p>
+      <p class="truth">{truth_about(resident, game.case)}</p>
+    </div>
+  </li>
+}
