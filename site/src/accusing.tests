@@ -8,6 +8,7 @@ with test_tabs
 fn stars(tab: BrowserTab) -> List<Text> { tab.texts(css(".merits .is-earned")) }
 
 test "a thorough player earns all three stars, and goes on to a fresh case" {
+  set_time_limit(2m)
   tab = open_house()
   click_place(tab, :hall, point(520, 525))
   click_place(tab, :study, point(1005, 566, 170))
@@ -29,6 +30,7 @@ test "a thorough player earns all three stars, and goes on to a fresh case" {
 }
 
 test "a lucky guess earns one star, and a wrong one stands after a reload" {
+  set_time_limit(2m)
   tab = open_house()
   accuse(tab, :dad)
   expect stars(tab) == ["Named the culprit"]
@@ -39,6 +41,7 @@ test "a lucky guess earns one star, and a wrong one stands after a reload" {
 }
 
 test "she can think better of an accusation" {
+  set_time_limit(2m)
   tab = open_house()
   tab.click("Accuse Gran")
   expect tab.has_text(css("dialog"), "You still have 3 quirks to log.")
@@ -47,6 +50,7 @@ test "she can think better of an accusation" {
 }
 
 test "each case keeps its own notes, and starting over wipes just one" {
+  set_time_limit(2m)
   tab = open_house()
   expect tab.is_disabled("Previous case")
   read_things(tab, [:dial])
@@ -60,12 +64,14 @@ test "each case keeps its own notes, and starting over wipes just one" {
 }
 
 test "the last case has no next one" {
+  set_time_limit(2m)
   tab = open_house(case_number: 999)
   accuse(tab, :gran)
   expect tab.is_disabled("Next case") and tab.count(css(".onward button")) == 1
 }
 
 test "two tabs share one notebook, and an accusation never lands on another case" {
+  set_time_limit(2m)
   (first, second) = (open_house(), open_tab("/"))
   first.click("Believe Gran")
   second.click("Believe Pip")

@@ -2,6 +2,7 @@ import widgets/dialog
 import ./state/game
 import ./views/case_picker { CasePicker }
 import ./views/investigation { Investigation }
+import ./views/replay { Replay }
 import ./views/verdict { Verdict }
 import ./state/walk
 
@@ -17,6 +18,7 @@ view Page() {
     </header>
     if game.notebook.accused is some(accused) {
       <div class="spread" key={game.number}>
+        <Replay/>
         <aside class="notebook" aria-label="Verdict"><Verdict accused={accused}/></aside>
       </div>
     } else {

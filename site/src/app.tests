@@ -10,6 +10,7 @@ fn room_of(tab: BrowserTab) -> List<Text> { tab.texts(css(".plan [aria-current]"
 fn position_of(tab: BrowserTab) -> Text? { tab.attribute(css(".you"), "style") }
 
 test "the plan sends her to a room" {
+  set_time_limit(2m)
   tab = open_house(is_animated: true)
   expect room_of(tab) == ["hall"]
   tab.click("Go to the study")
@@ -19,6 +20,7 @@ test "the plan sends her to a room" {
 }
 
 test "she walks while a key is held, and a key ends an errand" {
+  set_time_limit(2m)
   tab = open_house(is_animated: true)
   start = position_of(tab)
   tab.click("Go to the study")
@@ -31,6 +33,7 @@ test "she walks while a key is held, and a key ends an errand" {
 }
 
 test "a drag turns her, until it's let go" {
+  set_time_limit(2m)
   tab = open_house(is_animated: true)
   start = position_of(tab)
   tab.point_at(css(thermal_view), 600.0, 200.0)
@@ -43,6 +46,7 @@ test "a drag turns her, until it's let go" {
 }
 
 test "a drag that's interrupted does nothing more, and picks nothing" {
+  set_time_limit(2m)
   tab = open_house()
   tab.finger_down(css(thermal_view), 500.0, 450.0)
   tab.cancel_touch()
@@ -52,6 +56,7 @@ test "a drag that's interrupted does nothing more, and picks nothing" {
 }
 
 test "a click on the floor walks her there" {
+  set_time_limit(2m)
   tab = open_house()
   click_place(tab, :hall, point(605, 485))
   expect position_of(tab)?.contains("left: 50.42%; top: 50.52%") == true

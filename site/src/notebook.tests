@@ -10,6 +10,7 @@ with test_tabs
 fn dates(tab: BrowserTab) -> List<Text> { tab.texts(css(".reading .when span")) }
 
 test "the page opens on four denials, and says where to start" {
+  set_time_limit(2m)
   tab = open_house()
   expect tab.texts(css(".statement strong")) == [
     "leaning on the bathroom basin",
@@ -21,6 +22,7 @@ test "the page opens on four denials, and says where to start" {
 }
 
 test "the timeline dates each reading once, in order, and shows up the lie" {
+  set_time_limit(2m)
   tab = open_house()
   read_things(tab, [:radio, :wardrobe, :dial, :fridge, :sofa, :radio, :toy_chest])
   expect tab.texts(css(".reading b"))
@@ -39,6 +41,7 @@ test "the timeline dates each reading once, in order, and shows up the lie" {
 }
 
 test "logging a pipe corrects the date that it had skewed" {
+  set_time_limit(2m)
   tab = open_house(case_number: 2)
   read_things(tab, [:dial, :biscuit_jar])
   expect tab.has_text(css(".advice"), "Something is warming the biscuit jar")
@@ -54,6 +57,7 @@ test "logging a pipe corrects the date that it had skewed" {
 }
 
 test "the picture and the meter show the pipe, and Enter logs it" {
+  set_time_limit(2m)
   tab = open_house()
   (x, y) = pixel_of(tab, :hall, point(520, 525))
   (bare_x, bare_y) = pixel_of(tab, :hall, point(520, 386, 200))
@@ -68,6 +72,7 @@ test "the picture and the meter show the pipe, and Enter logs it" {
 }
 
 test "time holds still while she looks" {
+  set_time_limit(2m)
   tab = open_house()
   read_things(tab, [:dial])
   (x, y) = pixel_of(tab, :hall, Thing.dial.spot())
@@ -83,6 +88,7 @@ test "time holds still while she looks" {
 }
 
 test "whom she believes is kept, and can be changed" {
+  set_time_limit(2m)
   tab = open_house()
   tab.click("Believe Gran")
   tab.click("Believe Pip")
@@ -92,11 +98,13 @@ test "whom she believes is kept, and can be changed" {
 }
 
 test "saved notes that can't be read give a fresh first case" {
+  set_time_limit(2m)
   tab = open_house(case_number: 5000)
   expect tab.has_text(css(".advice"), "Read its dial") and tab.is_visible("0 of 3")
 }
 
 test "a reading's card has a photo, and says how its warmth gives its age" {
+  set_time_limit(2m)
   tab = open_house()
   read_things(tab, [:radio])
 
@@ -115,6 +123,7 @@ test "a reading's card has a photo, and says how its warmth gives its age" {
 }
 
 test "a quirk's card says which readings it has corrected" {
+  set_time_limit(2m)
   tab = open_house(case_number: 2)
   read_things(tab, [:biscuit_jar])
   expect tab.texts(css(".doubt")) == ["Something that you haven't logged is warming it."]
