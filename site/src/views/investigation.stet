@@ -2,6 +2,7 @@
 import ../play/words { advice }
 import ../state/game
 import ../state/inspection
+import ../state/replay
 import ../state/walk
 import ./finding { LatestFinding }
 import ./plan { Plan }
@@ -14,6 +15,7 @@ pub view Investigation() {
   task arrive {
     walk.return_to_hall()
     inspection.forget()
+    replay.pause()
   }
 
   <div class="spread">

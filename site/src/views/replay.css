@@ -13,3 +13,35 @@ canvas {
 @media (prefers-reduced-motion: reduce) {
   canvas { animation: none; }
 }
+
+.player { display: grid; gap: 10px; padding: 12px 14px; border-radius: 10px; background: var(--panel); }
+
+.controls { display: flex; flex-wrap: wrap; gap: 8px 12px; align-items: center; }
+.controls input[type="range"] { flex: 1 1 150px; width: auto; }
+.controls label { display: flex; gap: 6px; align-items: center; font-size: 0.82rem; }
+.time { width: 4.6rem; font-size: 0.9rem; font-variant-numeric: tabular-nums; }
+
+ul {
+  display: grid;
+  grid-template-columns: repeat(auto-fit, minmax(130px, 1fr));
+  gap: 6px;
+  margin: 0;
+  padding: 0;
+  list-style: none;
+}
+
+.caption {
+  display: grid;
+  align-content: start;
+  min-height: 4.3rem;
+  margin: 0;
+  padding: 6px 9px;
+  border: 1px solid var(--line);
+  border-radius: 8px;
+  font-size: 0.8rem;
+  line-height: 1.35;
+}
+
+.caption span { color: var(--ink-soft); }
+.is-caught { border-color: var(--warm); }
+.is-caught span { color: var(--warm); }

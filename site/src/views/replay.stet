@@ -1,8 +1,17 @@
 // The last ten minutes, in ordinary light.
 import browser
+import icons { Icon }
+import ../play/playback { caption_of }
+import ../play/words { clock }
+import ../rules/cooling { story_length }
+import ../state/game
+import ../state/replay
 import ./backdrop
+import ./scene { draw_house, draw_household }
 
 pub view Replay() {
+  task roll { replay.begin() }
+
   <div class="stage">
     <canvas
       class="replay"
@@ -10,7 +19,59 @@ pub view Replay() {
       height={backdrop.height}
       role="img"
       aria-label="The house from above, with the lights on"
-      on.mount={element.get_context("2d")?.draw_image(backdrop.lit_house(), 0, 0)}
+      on.mount={await keep_painted(element)}
     ></canvas>
+    <section class="player" aria-label="Replay">
+      <Controls/>
+      <Captions/>
+    </section>
   </div>
+}
+
+fn keep_painted(canvas: HTMLCanvasElement) {
+  pen = canvas.get_context("2d") else return
+  house = pen.create_pattern(backdrop.lit_house(), "no-repeat") else return
+  loop {
+    age = replay.age
+    draw_house(pen)
+    draw_household(pen, house, replay.poses, age, game.case.bang)
+    await until replay.age != age
+  }
+}
+
+view Controls() {
+  seconds = replay.age.ceil().to_int_clamped(0, story_length)
+  time = if seconds == 0 { "now" } else { "{clock(seconds)} ago" }
+
+  <div class="controls">
+    <button
+      class="icon"
+      aria-label={if replay.is_playing { "Pause" } else { "Play" }}
+      on.click={if replay.is_playing { replay.pause() } else { replay.play() }}
+    >
+      <Icon name={if replay.is_playing { icons.pause } else { icons.play }}/>
+    </button>
+    <input
+      type="range"
+      aria-label="Time"
+      aria-valuetext={time}
+      min="0"
+      max={story_length}
+      value={story_length - seconds}
+      on.input={replay.seek(story_length - value)}
+    />
+    <span class="time">{time}</span>
+    <button class="small" on.click={replay.play_the_bang()}>"Show me the bang"</button>
+  </div>
+}
+
+view Captions() {
+  <ul>
+    for i, pose in replay.poses key i {
+      <li class="caption" class.is-caught={pose.doing == :touching(:dial)}>
+        <b>{pose.who.label()}</b>
+        <span>{caption_of(pose)}</span>
+      </li>
+    }
+  </ul>
 }
