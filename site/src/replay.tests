@@ -76,3 +76,18 @@ test "another case's replay starts from its own beginning" {
   expect time_of(tab) == ["10:00 ago"]
   expect tab.texts(css(".caption span")).first() == "drying off with the towel"
 }
+
+test "the heat can be laid over it, and taken off again" {
+  set_time_limit(2m)
+  tab = open_replay()
+  tab.type("Time", "600")
+  in_lamplight = color_on(tab, Thing.sofa.spot())
+  tab.click("Show the heat")
+
+  // The cat's patch is 8.1° above the air's 18°, which is a quarter of the way from amber to
+  // yellow.
+  (red, green, blue) = color_on(tab, Thing.sofa.spot())
+  expect red == 254 and 195 < green < 201 and 40 < blue < 48
+  tab.click("Show the heat")
+  expect color_on(tab, Thing.sofa.spot()) == in_lamplight
+}

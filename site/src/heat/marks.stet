@@ -2,7 +2,7 @@
 import ../house/parts { Part }
 import ../house/shell { floor_material }
 import ../house/tracks { Footstep }
-import ../rules/cooling { Warmth, cooled, warmth_after }
+import ../rules/cooling { Age, Warmth, cooled, warmth_after }
 import ../rules/evening { Touch }
 import ../rules/space { Block, Point }
 import ./shapes { Stroke, step_shape, touch_shape }
@@ -27,13 +27,22 @@ pub type Mark {
 pub fn Mark.of(cause: Cause) -> Mark {
   claim identical(result.cause, cause)
 
-  (warmth, strokes) = match cause {
-    :touch(touch) => (touch.warmth(), touch_shape(touch))
-    :step(step) =>
-      (warmth_after(floor_material(step.place), step.age) / footstep_fraction, step_shape(step))
+  warmth = warmth_left(cause, 0) else panic("nothing in the story is later than now")
+  strokes = match cause {
+    :touch(touch) => touch_shape(touch)
+    :step(step) => step_shape(step)
   }
 
   Mark { cause, warmth, bounds: bounds_of(strokes), strokes }
+}
+
+// How warm the mark was `age` seconds ago, or none if it hadn't been left yet.
+pub fn warmth_left(cause: Cause, age: Age) -> Warmth? {
+  match cause {
+    :touch(touch) => warmth_after(touch.thing.material, try Age.of(touch.age - age))
+    :step(step) =>
+      warmth_after(floor_material(step.place), try Age.of(step.age - age)) / footstep_fraction
+  }
 }
 
 fn bounds_of(strokes: [Stroke]) -> Block {

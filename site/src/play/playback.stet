@@ -1,6 +1,9 @@
 // How the replay runs, and what it says about each moment.
+import ../heat/marks { Mark, warmth_left }
 import ../house/tracks { Pose, Track }
+import ../rules/cooling { Age }
 import ../rules/rooms { room_at }
+import ../rules/space { Point }
 
 // The replay hurries while everyone is still, and slows down for the bang.
 fn speed_at(age: F64, tracks: [Track], bang: Int) -> F64 {
@@ -33,4 +36,18 @@ pub fn caption_of(pose: Pose) -> Text {
     :walking => "crossing the {room}"
     :gone => "out in the garden"
   }
+}
+
+// A mark as it was at some moment of the replay.
+pub data Glow { place: Point, warmth: Int, is_footprint: Bool }
+
+// The marks that had been left by then. When the replay ends, they're as the player found them.
+pub fn glows_at(age: Age, marks: [Mark]) -> List<Glow> {
+  marks.filter_map(mark => {
+    warmth = try warmth_left(mark.cause, age)
+    match mark.cause {
+      :touch(touch) => Glow { place: touch.thing.spot(), warmth, is_footprint: false }
+      :step(step) => Glow { place: step.place, warmth, is_footprint: true }
+    }
+  })
 }

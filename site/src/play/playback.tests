@@ -1,5 +1,7 @@
+import ../heat/heat { Heat }
 import ../house/tracks { tracks_of }
 import ../rules/invent { CaseNumber, invent_case }
+import ../rules/things { Thing }
 
 test "a replay takes about a minute or less, and lingers on the bang" (number: CaseNumber) {
   case = invent_case(number)
@@ -12,4 +14,12 @@ test "a replay takes about a minute or less, and lingers on the bang" (number: C
   }
 
   expect age == 0.0 and 200 < tenths < 650 and banging >= 19
+}
+
+test "a print appears when it's let go, and fades to what the player found" {
+  marks = Heat.of(invent_case(1)).marks
+  dial = Thing.dial.spot()
+  expect not glows_at(242, marks).any(it => it.place == dial)
+  expect glows_at(241, marks).first_where(it => it.place == dial)?.warmth == 12_000
+  expect glows_at(0, marks).map(it => it.warmth) == marks.map(it => Int(it.warmth))
 }

@@ -1,20 +1,23 @@
 // Which moment the replay shows, and whether it's running.
 import ../house/tracks { tracks_of }
 import ../play/playback { played_on }
-import ../rules/cooling { story_length }
+import ../rules/cooling { Age, story_length }
 import ./game
 
 const start = F64(story_length)
 
 pub var age = start
 pub var is_playing = false
+pub var shows_heat = false
 
+pub live seconds: Age = @age.ceil().to_int_clamped(0, story_length)
 pub live tracks = tracks_of(game.case)
 pub live poses = @tracks.map(track => track.pose_at(@age))
 
 // It plays by itself, except for someone who has asked for less motion.
 pub fn begin() {
   @age = start
+  @shows_heat = false
   @is_playing = not Window.matches_media("(prefers-reduced-motion: reduce)")
 }
 
@@ -34,6 +37,8 @@ pub fn play_the_bang() {
   @age = F64(game.case.bang + 10)
   play()
 }
+
+pub fn show_heat(is_shown: Bool) { @shows_heat = is_shown }
 
 task run {
   run while @is_playing

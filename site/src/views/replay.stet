@@ -1,12 +1,13 @@
 // The last ten minutes, in ordinary light.
 import browser
 import icons { Icon }
-import ../play/playback { caption_of }
+import ../play/playback { caption_of, glows_at }
 import ../play/words { clock }
 import ../rules/cooling { story_length }
 import ../state/game
 import ../state/replay
 import ./backdrop
+import ./glows { draw_heat }
 import ./scene { draw_house, draw_household }
 
 pub view Replay() {
@@ -32,15 +33,19 @@ fn keep_painted(canvas: HTMLCanvasElement) {
   pen = canvas.get_context("2d") else return
   house = pen.create_pattern(backdrop.lit_house(), "no-repeat") else return
   loop {
-    age = replay.age
+    (age, shows_heat) = (replay.age, replay.shows_heat)
     draw_house(pen)
     draw_household(pen, house, replay.poses, age, game.case.bang)
-    await until replay.age != age
+    if shows_heat {
+      draw_heat(pen, glows_at(replay.seconds, game.heat.marks), game.case.evening.quirks)
+    }
+
+    await until replay.age != age or replay.shows_heat != shows_heat
   }
 }
 
 view Controls() {
-  seconds = replay.age.ceil().to_int_clamped(0, story_length)
+  seconds = replay.seconds
   time = if seconds == 0 { "now" } else { "{clock(seconds)} ago" }
 
   <div class="controls">
@@ -62,6 +67,15 @@ view Controls() {
     />
     <span class="time">{time}</span>
     <button class="small" on.click={replay.play_the_bang()}>"Show me the bang"</button>
+    <label>
+      <input
+        type="checkbox"
+        role="switch"
+        checked={replay.shows_heat}
+        on.change={replay.show_heat(checked)}
+      />
+      "Show the heat"
+    </label>
   </div>
 }
 
