@@ -2,7 +2,7 @@
 
 @palette { color: #f7791a; gray: cool }
 
-:root {
+:root, .page.dark {
   color-scheme: dark;
   --night: #0d0a1a;
   --panel: #171229;
@@ -12,23 +12,28 @@
   --ink-soft: #b4a9d1;
   --warm: #feb914;
   --cold: #7fb8ff;
+  /* The picture is kept small enough for the strip below it to fit in the window. */
+  --picture-width: max(700px, (100dvh - 256px) * 1.6);
+  --background: var(--night);
+  --popover: var(--panel);
+  --secondary: #352b57;
+  --accent: #443870;
   --font-heading: "Iowan Old Style", "Palatino Linotype", Palatino, Georgia, serif;
   --font-figures: ui-monospace, "SF Mono", Menlo, Consolas, monospace;
 }
 
 html, body { background: var(--night); color: var(--ink); }
 
-/* Both screens have a picture on the left, and a notebook on the right. The picture is kept small
-   enough for the strip below it to fit in the window. */
+/* Both screens have a picture on the left, and a notebook on the right. */
 .spread {
   display: grid;
-  grid-template-columns: minmax(0, max(560px, (100dvh - 256px) * 1.6)) minmax(340px, 400px);
+  grid-template-columns: minmax(0, var(--picture-width)) minmax(340px, 400px);
   gap: 20px;
   justify-content: center;
   align-items: start;
 }
 
-.stage { position: sticky; top: 10px; display: grid; gap: 12px; }
+.stage { position: sticky; top: 10px; display: grid; gap: 12px; container-type: inline-size; }
 
 .notebook { display: grid; gap: 16px; }
 

@@ -82,3 +82,10 @@ test "two tabs share one notebook, and an accusation never lands on another case
   if first.is_visible("It was Dad") { first.click("It was Dad") }
   expect first.count(css(".verdict")) == 0 and first.is_visible("0 of 4")
 }
+
+test "the case that takes longest to invent still opens" {
+  set_time_limit(2m)
+  tab = open_house(case_number: 649)
+  expect tab.texts(css(".case-name")) == ["Case 649 Another Warm Evening"]
+    and tab.is_visible("0 of 6")
+}

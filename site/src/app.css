@@ -1,4 +1,4 @@
-.page { max-width: 1900px; margin: 0 auto; padding: 0 20px 16px; background: none; }
+.page { max-width: calc(var(--picture-width) + 460px); margin: 0 auto; padding: 0 20px 16px; background: none; }
 
 header { display: flex; flex-wrap: wrap; gap: 4px 20px; align-items: center; min-height: 58px; }
 h1 { margin: 0 auto 0 0; font-size: 1.55rem; }
@@ -11,4 +11,5 @@ h1 span {
 
 @media (width < 640px) {
   .page { padding: 8px 10px 16px; }
+  header { gap: 0; }
 }

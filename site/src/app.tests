@@ -1,6 +1,6 @@
 // Getting about the house.
 import test_tabs { BrowserTab, css, wait }
-import ./playing { click_place, open_house, thermal_view }
+import ./playing { accuse, click_place, open_house, pixel_of, thermal_view }
 import ./rules/space { point }
 
 with test_tabs
@@ -60,4 +60,17 @@ test "a click on the floor walks her there" {
   tab = open_house()
   click_place(tab, :hall, point(605, 485))
   expect position_of(tab)?.contains("left: 50.42%; top: 50.52%") == true
+}
+
+test "both screens fit a phone, where a tap logs a quirk" {
+  set_time_limit(2m)
+  tab = open_house()
+  tab.resize(360, 740)
+  (x, y) = pixel_of(tab, :hall, point(520, 525))
+  tab.finger_down(css(thermal_view), x, y)
+  tab.finger_up()
+  tab.click("Read the thermostat dial")
+  expect tab.is_visible("1 of 3") and not tab.overflows_horizontally(css("html"))
+  accuse(tab, :dad)
+  expect not tab.overflows_horizontally(css("html"))
 }

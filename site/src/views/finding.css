@@ -29,10 +29,17 @@ p { margin: 0; font-size: 0.86rem; line-height: 1.38; }
 .controls b { color: var(--warm); }
 .doubt, .correction { color: var(--cold); }
 
-@media (width < 760px) {
-  .finding { flex-wrap: wrap; justify-content: center; }
-  .words { flex-basis: 150px; }
+@container (width < 800px) {
+  .finding { gap: 12px; min-height: 124px; padding: 6px 12px; }
+  .finding :global(.curves) { width: 190px; }
+  .words { flex-basis: 170px; gap: 2px; }
+  p { font-size: 0.8rem; }
   canvas { width: 130px; }
+}
+
+@container (width < 560px) {
+  .finding { flex-wrap: wrap; justify-content: center; padding: 12px; }
+  .finding :global(.curves) { width: 240px; }
 }
 
 @media (prefers-reduced-motion: reduce) {

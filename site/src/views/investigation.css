@@ -21,7 +21,7 @@
   position: absolute;
   bottom: 10px;
   left: 10px;
-  width: clamp(190px, 22%, 240px);
+  width: clamp(164px, 22%, 240px);
   border-radius: 4px;
   background: #0d0a1ac4;
 }
@@ -29,5 +29,5 @@
 @media (width < 760px) {
   .scene { display: grid; gap: 8px; }
   .advice { position: static; width: auto; max-width: none; min-height: 3em; padding: 0; translate: none; }
-  .plan-holder { position: static; justify-self: center; width: 220px; }
+  .plan-holder { position: static; justify-self: center; width: 200px; }
 }

@@ -41,6 +41,7 @@
 
 .ring {
   position: absolute;
+  z-index: 1;
   width: 58px;
   height: 58px;
   padding: 0;

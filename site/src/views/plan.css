@@ -15,7 +15,7 @@
   border: 1px solid var(--line-strong);
   border-radius: 0;
   color: var(--ink-soft);
-  font-size: 0.68rem;
+  font-size: 0.66rem;
   line-height: 1.1;
   text-align: center;
   cursor: pointer;

@@ -22,7 +22,7 @@ view Line(quirk: Quirk, is_logged: Bool) {
     if is_logged {
       {quirk.label}
     } else {
-      "Something {if is_warm { "warm" } else { "cold" }} in the {quirk.room.label}"
+      "{if is_warm { "Warmth" } else { "A draft" }} in the {quirk.room.label}"
     }
   </li>
 }

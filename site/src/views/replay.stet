@@ -35,11 +35,11 @@ fn keep_painted(canvas: HTMLCanvasElement) {
   loop {
     (age, shows_heat) = (replay.age, replay.shows_heat)
     draw_house(pen)
-    draw_household(pen, house, replay.poses, age, game.case.bang)
     if shows_heat {
       draw_heat(pen, glows_at(replay.seconds, game.heat.marks), game.case.evening.quirks)
     }
 
+    draw_household(pen, if shows_heat { none } else { house }, replay.poses, age, game.case.bang)
     await until replay.age != age or replay.shows_heat != shows_heat
   }
 }

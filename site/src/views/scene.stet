@@ -29,12 +29,13 @@ pub fn draw_house(pen: Pen) {
   pen.draw_image(backdrop.lit_house(), 0, 0)
 }
 
-// `house` is the picture of the house, as paint for whatever hides part of someone.
-pub fn draw_household(pen: Pen, house: CanvasPattern, poses: [Pose], age: F64, bang: Int) {
+// `house` is the picture of the house, as paint for whatever hides part of someone. Without it,
+// they show through the furniture.
+pub fn draw_household(pen: Pen, house: CanvasPattern?, poses: [Pose], age: F64, bang: Int) {
   present = poses.filter(pose => pose.doing != :gone).sorted_by(pose => pose.place.y.ordered_bits())
   for pose in present {
     draw_in_place(pen, pose, age, if is_banging(age, bang) { F64(bang) - age } else { 0.0 })
-    cover(pen, house, pose)
+    if house is some(paint) { cover(pen, paint, pose) }
   }
 
   draw_tag(pen, if age > F64(bang) { "18°" } else { "26°" }, Thing.dial.spot() + point(-48, 0, 40))

@@ -22,8 +22,8 @@ small { color: var(--ink-soft); font-size: 0.68rem; }
 .track i { position: absolute; min-width: 4px; transition: left 0.7s, right 0.7s; }
 .bang { top: 0; bottom: 0; background: #ffffff38; }
 .bar { top: 27%; bottom: 27%; border-radius: 2px; background: var(--warm); }
+.is-cat .bar { background: var(--ink-soft); }
 
 .is-doubtful .bar { background: none; outline: 1.5px dashed var(--cold); }
 .is-doubtful .when { color: var(--cold); }
 .is-doubtful .when small { color: inherit; }
-.is-cat .bar { background: var(--ink-soft); }
