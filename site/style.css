@@ -53,4 +53,5 @@ html, body { background: var(--night); color: var(--ink); }
 @media (width < 1000px) {
   .spread { grid-template-columns: minmax(0, 1fr); }
   .stage { position: static; }
+  .notebook { display: contents; }
 }

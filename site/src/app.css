@@ -11,5 +11,7 @@ h1 span {
 
 @media (width < 640px) {
   .page { padding: 8px 10px 16px; }
-  header { gap: 0; }
+  header { justify-content: center; gap: 0; }
+  header :global(nav) { order: 1; }
+  h1 { font-size: 1.3rem; }
 }

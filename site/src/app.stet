@@ -1,20 +1,24 @@
 import widgets/dialog
 import ./state/game
+import ./state/inspection
+import ./state/walk
 import ./views/case_picker { CasePicker }
+import ./views/help { Help }
 import ./views/investigation { Investigation }
 import ./views/replay { Replay }
 import ./views/verdict { Verdict }
-import ./state/walk
+
+fn press(event: KeyEvent) {
+  if game.notebook.accused is not none or event.ctrl or event.meta or event.alt { return }
+  if event.code != "KeyE" { walk.press(event) } else if not event.repeat { inspection.pick() }
+}
 
 view Page() {
-  <main
-    class="page dark"
-    on.keydown={if game.notebook.accused is none { walk.press(event) }}
-    on.keyup={walk.release(event)}
-  >
+  <main class="page dark" on.keydown={press(event)} on.keyup={walk.release(event)}>
     <header>
       <h1>"The House in " <span>"Heat"</span></h1>
       <CasePicker/>
+      <Help/>
     </header>
     if game.notebook.accused is some(accused) {
       <div class="spread" key={game.number}>

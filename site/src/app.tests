@@ -74,3 +74,24 @@ test "both screens fit a phone, where a tap logs a quirk" {
   accuse(tab, :dad)
   expect not tab.overflows_horizontally(css("html"))
 }
+
+test "opening the help stops a walk, and its keys don't move her" {
+  set_time_limit(2m)
+  tab = open_house()
+  tab.key_down("w")
+  tab.click("How to play")
+  start = position_of(tab)
+  tab.key_up("w")
+  tab.key_down("s")
+  wait(1s)
+  tab.key_up("s")
+  expect tab.is_visible("Date the bang.")
+  tab.click("Back to the house")
+  wait(1s)
+  expect position_of(tab) == start and not tab.is_visible("Date the bang.")
+}
+
+test "random clicks and keys never break the page" {
+  set_time_limit(3m)
+  open_house().run_random_steps(60)
+}

@@ -56,7 +56,7 @@ test "logging a pipe corrects the date that it had skewed" {
   expect dates(tab) == ["5:46–5:30 ago", "5:49–5:28 ago"] and tab.count(css(".is-doubtful")) == 0
 }
 
-test "the picture and the meter show the pipe, and Enter logs it" {
+test "the picture and the meter show the pipe, and the E key logs it" {
   set_time_limit(2m)
   tab = open_house()
   (x, y) = pixel_of(tab, :hall, point(520, 525))
@@ -67,7 +67,7 @@ test "the picture and the meter show the pipe, and Enter logs it" {
   // The air is 18°, the floor there is 1.9° below that, and the pipe adds 8°.
   tab.point_at(css(thermal_view), x, y)
   expect tab.texts(css(".meter b")) == ["24.1°"] and tab.is_visible("That's odd. Click to log it.")
-  tab.press_in(css(thermal_view), "enter")
+  tab.press("e")
   expect tab.texts(css(".surface")) == ["Buried heating pipe"] and tab.is_visible("1 of 3")
 }
 

@@ -1,6 +1,6 @@
 // What happens when the player picks something out of the thermal view.
 import ../picture/camera { Camera }
-import ../play/sight { Sighting, close_up, sighting_at }
+import ../play/sight { close_up, sighting_at }
 import ../rules/sources { Quirk }
 import ../rules/things { Thing }
 import ./game
@@ -13,10 +13,19 @@ pub data Finding { topic: Topic, camera: Camera }
 
 pub var latest: Finding? = none
 
-pub fn forget() { @latest = none }
+// The crosshair follows the mouse, and otherwise stays in the middle of the picture.
+const middle = (0.5, 0.5)
+pub var aim = middle
 
-pub fn sighting(x: F64, y: F64) -> Sighting? {
-  sighting_at(walk.camera, x, y, game.heat, game.unlogged, game.logged)
+pub live sighting = sighting_at(walk.camera, @aim.0, @aim.1, game.heat, game.unlogged, game.logged)
+
+pub fn aim_at(place: (F64, F64)) { @aim = place }
+
+pub fn aim_ahead() { @aim = middle }
+
+pub fn forget() {
+  @latest = none
+  aim_ahead()
 }
 
 pub fn read_thing(thing: Thing) {
@@ -24,20 +33,21 @@ pub fn read_thing(thing: Thing) {
   @latest = Finding { topic: :thing(thing), camera: close_up(thing) }
 }
 
-fn log_quirk(quirk: Quirk, x: F64, y: F64) {
+fn log_quirk(quirk: Quirk) {
   game.write(:quirk(quirk))
   eye = walk.camera.eye
   @latest = Finding {
     topic: :quirk(quirk),
-    camera: Camera.aimed(eye, eye + walk.camera.ray(x, y), 0.9),
+    camera: Camera.aimed(eye, eye + walk.camera.ray(@aim.0, @aim.1), 0.9),
   }
 }
 
-pub fn pick_at(x: F64, y: F64) {
-  seen = sighting(x, y) else return
+// Acts on whatever is in the crosshair.
+pub fn pick() {
+  seen = @sighting else return
   match seen.subject {
     :thing(thing) => read_thing(thing)
-    :quirk(quirk) => log_quirk(quirk, x, y)
+    :quirk(quirk) => log_quirk(quirk)
     :floor(place) => walk.go_to(place)
     :nothing => {}
   }

@@ -35,7 +35,6 @@ fn axis(less: Move, more: Move) -> F64 {
 }
 
 pub fn press(event: KeyEvent) {
-  if event.in_text_field or event.ctrl or event.meta or event.alt { return }
   move = move_for(event.code) else return
   event.prevent_default()
   @held.add(move)

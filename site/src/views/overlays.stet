@@ -9,8 +9,9 @@ import ../state/walk
 fn percent(fraction: F64) -> F64 { (fraction * 100.0).round_to(2) }
 
 // The crosshair, and the temperature under it.
-pub view Meter(x: F64, y: F64) {
-  seen = inspection.sighting(x, y) else return
+pub view Meter() {
+  seen = inspection.sighting else return
+  (x, y) = inspection.aim
 
   <div
     class="meter"

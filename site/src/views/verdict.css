@@ -41,3 +41,8 @@ blockquote { margin: 0; padding: 0; border: 0; color: var(--ink); font: italic 1
 .said { color: var(--ink-soft); }
 .said b { color: var(--ink); }
 .is-lie .truth { color: var(--warm); }
+
+/* In one column, the verdict comes first, with the replay straight after it. */
+@media (width < 1000px) {
+  .verdict { order: -1; }
+}

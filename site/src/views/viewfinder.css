@@ -13,5 +13,4 @@ canvas {
   height: 100%;
   touch-action: none;
   cursor: none;
-  outline-offset: -3px;
 }

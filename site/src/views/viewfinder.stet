@@ -5,8 +5,6 @@ import ../state/walk
 import ./overlays { Meter, Rings, Scale }
 import ./screen { keep_painted }
 
-const middle = (0.5, 0.5)
-
 // A press that moves fewer pixels than this is a click, and not a drag.
 const click_slack = 6.0
 
@@ -18,11 +16,8 @@ data Press { pointer: Int, moved: F64 = 0.0 }
 pub view Viewfinder() {
   var press: Press? = none
 
-  // The spot meter follows the mouse, and otherwise stays in the middle.
-  var aim = middle
-
   fn move(event: PointerEvent) {
-    if not event.touch { @aim = fractions(event) }
+    if not event.touch { inspection.aim_at(fractions(event)) }
     held = @press else return
     if event.id != held.pointer { return }
     moved = held.moved + event.dx.abs() + event.dy.abs()
@@ -36,23 +31,21 @@ pub view Viewfinder() {
     if event.id != held.pointer { return }
     @press = none
     if held.moved >= click_slack { return }
-    @aim = fractions(event)
-    inspection.pick_at(@aim.0, @aim.1)
+    inspection.aim_at(fractions(event))
+    inspection.pick()
   }
 
-  <div class="viewfinder" on.pointerleave={@aim = middle}>
+  <div class="viewfinder" on.pointerleave={inspection.aim_ahead()}>
     <canvas
       role="img"
-      tabindex="0"
       aria-label="The thermal view of the {walk.walker.room().label}"
       on.mount={await keep_painted(element)}
       on.pointerdown={if event.button == 0 { @press = Press { pointer: event.id } }}
       on.pointermove={move(event)}
       on.pointerup={let_go(event)}
       on.pointercancel={@press = none}
-      on.keydown.enter={inspection.pick_at(@aim.0, @aim.1)}
     ></canvas>
-    <Meter x={@aim.0} y={@aim.1}/>
+    <Meter/>
     <Rings/>
     <Scale/>
   </div>
