@@ -1,8 +1,8 @@
 // The house in ordinary light, with a lamp on in each room.
-import ../heat/resting { distance_to_edge, fall_off, seam }
 import ../house/parts { Part }
-import ../rules/rooms { Room, house_depth, house_width }
-import ../rules/space { Block, Point, point }
+import ../house/patterns { distance_to_edge, fall_off, seam }
+import ../rules/rooms { house_depth, house_width, room_block_at }
+import ../rules/space { Point, point }
 import ./camera { Camera }
 import ./faces { Face, faces_of }
 import ./frame { Frame, Pixels, nothing }
@@ -38,7 +38,7 @@ pub fn daylight(parts: [Part], width: Pixels, height: Pixels) -> List<u8> {
 }
 
 fn color_at(face: Face, place: Point, shadows: [F32]) -> Color {
-  if face.part.name == "Wall" and face.side == :top { return cut_edge }
+  if face.side == :top and face.part.finish is :inner_wall | :outer_wall { return cut_edge }
   if place.y > F64(house_depth) { return brick * (0.6 + place.z / 250.0) }
   shadow = if face.part.layer == :floor { F64(shadows[shadow_cell(place.x, place.y)]) } else { 1.0 }
   light = lamplight(face, place) * shadow * grain(face, place)
@@ -48,11 +48,9 @@ fn color_at(face: Face, place: Point, shadows: [F32]) -> Color {
   Color { ..color, blue: color.blue * (1.16 - 0.24 * light) }
 }
 
-const room_blocks: List<Block> = Room.all.map(room => room.block())
-
 fn lamplight(face: Face, place: Point) -> F64 {
   fill = if face.side == :top { 0.62 } else if face.side == :south { 0.55 } else { 0.47 }
-  room = room_blocks.first_where(block => block.stands_over(place)) else return fill
+  room = room_block_at(place) else return fill
   to_lamp = room.center().at_height(260.0) - place
   distance = to_lamp.length()
   facing = max(to_lamp.dot(face.side.outward()) / distance, 0.0)

@@ -19,3 +19,10 @@ pub fn Room.block(self) -> Block {
 }
 
 pub fn room_at(place: Point) -> Room? { Room.all.first_where(it => it.block().stands_over(place)) }
+
+const blocks: List<Block> = Room.all.map(room => room.block())
+
+// The pictures ask this for every pixel, so the blocks are made ahead of time.
+pub fn room_block_at(place: Point) -> read Block? {
+  blocks.first_where(it => it.stands_over(place))
+}

@@ -7,10 +7,11 @@ import ../rules/household { Resident }
 import ../rules/space { Point, toward }
 import ./looks { Looks, hair_paths, looks_of }
 
-type Pen = CanvasRenderingContext2D
+pub type Pen = CanvasRenderingContext2D
 
 const outline = "#2a1c18"
 const fur = "#e08a35"
+const dark_fur = "#b8651f"
 
 pub fn is_seated(pose: Pose) -> Bool { pose.doing is :touching(thing) and thing.is_seat() }
 
@@ -80,7 +81,7 @@ fn draw_head(pen: Pen, looks: Looks, middle: Point, facing: Point) {
 
 fn draw_sleeping_cat(pen: Pen) {
   disc(pen, fur, Point { y: -7.0 }, 20.0, 13.0)
-  limb(pen, "#b8651f", 6.0, [
+  limb(pen, dark_fur, 6.0, [
     Point { x: 18.0, y: -4.0 },
     Point { x: 12.0, y: 6.0 },
     Point { x: -4.0, y: 7.0 },
@@ -95,16 +96,13 @@ fn draw_walking_cat(pen: Pen, way: F64, swing: F64) {
   }
 
   limb(pen, fur, 15.0, [Point { x: -11.0, y: -17.0 }, Point { x: 11.0, y: -17.0 }])
-  limb(pen, "#b8651f", 5.0, [
-    Point { x: way * -17.0, y: -20.0 },
-    Point { x: way * -24.0, y: -42.0 },
-  ])
+  limb(pen, dark_fur, 5.0, [Point { x: way * -17.0, y: -20.0 }, Point { x: way * -24.0, y: -42.0 }])
   draw_cat_head(pen, Point { x: way * 20.0, y: -26.0 })
 }
 
 fn draw_cat_head(pen: Pen, middle: Point) {
   for side in [-1.0, 1.0] {
-    limb(pen, "#b8651f", 5.0, [middle, middle + Point { x: side * 7.0, y: -10.0 }])
+    limb(pen, dark_fur, 5.0, [middle, middle + Point { x: side * 7.0, y: -10.0 }])
   }
 
   disc(pen, "#f0a352", middle, 10.0, 9.0)

@@ -7,10 +7,12 @@ import ../play/playback { Glow }
 import ../rules/cooling { degree, fresh_warmth }
 import ../rules/sources { Quirk, quirk_source }
 import ./backdrop
-import ./figures { disc }
+import ./figures { Pen, disc }
 import ./scene { on_canvas }
 
-type Pen = CanvasRenderingContext2D
+// The radius and the opacity of each disc in a glow.
+const footprint_rings: List<(F64, F64)> = [(6.0, 1.0)]
+const print_rings: List<(F64, F64)> = [(34.0, 0.2), (25.0, 0.35), (16.0, 1.0)]
 
 pub fn draw_heat(pen: Pen, glows: [Glow], quirks: [Quirk]) {
   pen.save()
@@ -41,13 +43,7 @@ fn draw_quirk(pen: Pen, quirk: Quirk) {
 fn draw_glow(pen: Pen, glow: Glow) {
   color = color_of(F64(air + glow.warmth) / F64(degree))
   strength = min(F64(glow.warmth) / F64(fresh_warmth) * 5.0, 1.0)
-  rings = if glow.is_footprint {
-    [(6.0, 1.0)].list()
-  } else {
-    [(34.0, 0.2), (25.0, 0.35), (16.0, 1.0)].list()
-  }
-
-  for (radius, opacity) in rings {
+  for (radius, opacity) in if glow.is_footprint { footprint_rings } else { print_rings } {
     paint = "rgb({byte_of(color.red)} {byte_of(color.green)} {byte_of(color.blue)} / {strength * opacity})"
     disc(pen, paint, on_canvas(glow.place), radius, radius * 0.8)
   }

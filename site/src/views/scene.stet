@@ -10,9 +10,7 @@ import ../play/playback { is_banging }
 import ../rules/space { Point, point, toward }
 import ../rules/things { Thing }
 import ./backdrop
-import ./figures { draw_figure, is_seated }
-
-type Pen = CanvasRenderingContext2D
+import ./figures { Pen, draw_figure, is_seated }
 
 const boiler = point(440, 250, 215)
 
