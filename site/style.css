@@ -2,7 +2,7 @@
 
 @palette { color: #f7791a; gray: cool }
 
-:root, .page.dark {
+:root {
   color-scheme: dark;
   --night: #0d0a1a;
   --panel: #171229;
@@ -14,12 +14,16 @@
   --cold: #7fb8ff;
   /* The picture is kept small enough for the strip below it to fit in the window. */
   --picture-width: max(700px, (100dvh - 256px) * 1.6);
+  --font-heading: "Iowan Old Style", "Palatino Linotype", Palatino, Georgia, serif;
+  --font-figures: ui-monospace, "SF Mono", Menlo, Consolas, monospace;
+}
+
+/* The page is always dark, and the look's grays are tinted to match it. */
+.page.dark {
   --background: var(--night);
   --popover: var(--panel);
   --secondary: #352b57;
   --accent: #443870;
-  --font-heading: "Iowan Old Style", "Palatino Linotype", Palatino, Georgia, serif;
-  --font-figures: ui-monospace, "SF Mono", Menlo, Consolas, monospace;
 }
 
 html, body { background: var(--night); color: var(--ink); }

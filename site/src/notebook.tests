@@ -21,6 +21,26 @@ test "the page opens on four denials, and says where to start" {
   expect tab.has_text(css(".advice"), "Read its dial") and dates(tab) == []
 }
 
+test "a later case has vague alibis, and a hint for each quirk" {
+  set_time_limit(2m)
+  tab = open_house(case_number: 3)
+  expect tab.texts(css(".statement strong")) == [
+    "busy with something in the study",
+    "busy with something in the bathroom",
+    "on a seat somewhere",
+    "seeing about some music",
+  ]
+  expect tab.texts(css(".quirk")) == [
+    "Warmth in the hall",
+    "A draft in the sitting room",
+    "Warmth in the bathroom",
+    "A draft in the study",
+  ]
+
+  read_things(tab, [:radio])
+  expect tab.texts(css(".what small")) == ["bedroom · music"]
+}
+
 test "the timeline dates each reading once, in order, and shows up the lie" {
   set_time_limit(2m)
   tab = open_house()
@@ -38,6 +58,8 @@ test "the timeline dates each reading once, in order, and shows up the lie" {
   // The radio's bar is 161 seconds from the right of a track that spans 600.
   (track, bar) = (tab.bounding_boxes(css(".track"))[3], tab.bounding_boxes(css(".bar"))[3])
   expect ((bar.x + bar.width / 2.0 - track.x) / track.width).is_near(1.0 - 161.0 / 600.0, 0.015)
+  bang = tab.bounding_boxes(css(".bang"))[3]
+  expect ((bang.x + bang.width / 2.0 - track.x) / track.width).is_near(1.0 - 241.0 / 600.0, 0.015)
 }
 
 test "logging a pipe corrects the date that it had skewed" {
@@ -115,6 +137,7 @@ test "a reading's card has a photo, and says how its warmth gives its age" {
   ]
   expect tab.texts(css(".marker text")) == ["+5.7°", "about 2:41 ago"]
   expect tab.attribute(css(".marker circle"), "cx") == "92.4"
+  expect tab.attribute(css(".is-chosen polyline"), "points")?.contains(" 92,69.2 ") == true
   expect tab.color_at(css(".finding canvas"), 100.0, 72.0).r > 230
 
   read_things(tab, [:wardrobe])

@@ -45,6 +45,17 @@ test "just before the bang, Dad is at the dial and the rest are where they said"
   expect color_on(tab, in_the_armchair) != (0xf4, 0xc4, 0x30)
 }
 
+test "the boiler bangs as the dial is let go, and not before" {
+  set_time_limit(2m)
+  tab = open_replay()
+  in_the_burst = point(470, 190, 235)
+  red = (0xe0, 0x45, 0x53)
+  tab.type("Time", "358")
+  expect color_on(tab, in_the_burst) != red
+  tab.type("Time", "360")
+  expect color_on(tab, in_the_burst) == red
+}
+
 test "it plays by itself to an empty house, and can be played again" {
   set_time_limit(2m)
   tab = open_replay(is_animated: true)

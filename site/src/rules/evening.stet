@@ -1,5 +1,5 @@
 // The record of what happened in the last ten minutes, and what each resident says about it.
-import ./cooling { Age, Warmth, plainly_visible, warmth_after }
+import ./cooling { Age, Warmth, cooled, plainly_visible, warmth_after }
 import ./household { Body, Resident }
 import ./rooms { Room }
 import ./sources { Quirk }
@@ -10,7 +10,12 @@ pub data Touch { who: Body, thing: Thing, age: Age }
 
 pub fn Touch.warmth(self) -> Warmth { warmth_after(@thing.material, @age) }
 
-pub fn Touch.is_visible(self) -> Bool { @warmth() >= plainly_visible }
+pub fn Touch.is_visible(self) -> Bool {
+  // A visible trace is at least a whole degree warmer than the surface round it.
+  claim result == (cooled(@thing.material, @age) >= 1000)
+
+  @warmth() >= plainly_visible
+}
 
 // Turning the dial makes the boiler bang, and everyone jumps and lets go of what they're touching.
 // An alibi says what that was, more or less exactly.

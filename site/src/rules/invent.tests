@@ -22,6 +22,24 @@ test "nothing is touched twice, and everyone has time to get about" (number: Cas
   }
 }
 
+// The proof is for a player who has logged everything. This is for one who has logged nothing, and
+// trusts only the readings that aren't marked as skewed.
+test "no reading that looks sure ever backs the lie, or fails a true alibi" {
+  set_time_limit(120s)
+  for number in 1..=last_case {
+    case = invent_case(number)
+    dial = reading_of(case.evening, :dial, [])
+    for thing in Thing.all {
+      reading = reading_of(case.evening, thing, [])
+      if reading.is_doubtful() { continue }
+      expect not reading.bears_out(case.evening.alibi_of(case.culprit), dial)
+      for resident in Resident.all.filter(it => case.proof_of_alibi(it) == thing) {
+        expect reading.bears_out(case.evening.alibi_of(resident), dial)
+      }
+    }
+  }
+}
+
 fn seeming_liars(case: Case) -> List<Resident> {
   Resident.all.filter(it => not seems_innocent(case, it))
 }
