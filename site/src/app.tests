@@ -1,5 +1,5 @@
 // Getting about the house.
-import test_tabs { BrowserTab, css, wait }
+import test_tabs { BoundingBox, BrowserTab, css, wait }
 import ./playing { accuse, click_place, open_house, pixel_of, thermal_view }
 import ./rules/space { point }
 
@@ -94,4 +94,33 @@ test "opening the help stops a walk, and its keys don't move her" {
 test "random clicks and keys never break the page" {
   set_time_limit(3m)
   open_house().run_random_steps(60)
+}
+
+fn dial_ring(tab: BrowserTab) -> BoundingBox { tab.bounding_box("Read the thermostat dial") }
+
+// How far the dial moves across and down the screen while a key is held for a moment.
+fn shift_by(tab: BrowserTab, key: Str) -> (F64, F64) {
+  before = dial_ring(tab)
+  tab.key_down(key)
+  wait(250ms)
+  tab.key_up(key)
+  (dial_ring(tab).x - before.x, dial_ring(tab).y - before.y)
+}
+
+test "each key and each drag moves the view the way that it should" {
+  set_time_limit(2m)
+  tab = open_house()
+  expect shift_by(tab, "left").0 > 30.0 and shift_by(tab, "right").0 < -30.0
+  expect shift_by(tab, "r").1 > 20.0 and shift_by(tab, "f").1 < -20.0
+  expect shift_by(tab, "a").0 > 10.0 and shift_by(tab, "d").0 < -10.0
+
+  // The dial is ahead and to the left, so it slides outward as she nears it.
+  expect shift_by(tab, "w").0 < -5.0 and shift_by(tab, "s").0 > 5.0
+
+  before = dial_ring(tab)
+  tab.point_at(css(thermal_view), 600.0, 200.0)
+  tab.pointer_down()
+  tab.point_at(css(thermal_view), 680.0, 250.0)
+  tab.pointer_up()
+  expect dial_ring(tab).x > before.x + 50.0 and dial_ring(tab).y > before.y + 30.0
 }

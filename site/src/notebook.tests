@@ -154,3 +154,20 @@ test "a quirk's card says which readings it has corrected" {
   expect tab.texts(css(".correction"))
     == ["It warms the biscuit jar by 0.8°, and your reading now allows for that."]
 }
+
+test "another case has its own picture, and starts in the hall with no finding" {
+  set_time_limit(2m)
+  tab = open_house()
+  (x, y) = pixel_of(tab, :kitchen, point(150, 6, 180))
+  read_things(tab, [:fridge])
+  wait(300ms)
+  expect tab.color_at(css(thermal_view), x, y).r < 100
+
+  // Only case 2 has a pipe behind the kitchen's tiles.
+  tab.click("Next case")
+  expect tab.is_visible("Read the thermostat dial")
+    and tab.is_visible("Who touched the thermostat?")
+  tab.click("Go to the kitchen")
+  wait(300ms)
+  expect tab.color_at(css(thermal_view), x, y).r > 240
+}
