@@ -1,5 +1,5 @@
 // Naming the culprit, and moving between cases. Case 1 is Dad's doing, and case 2 is Juno's.
-import test_tabs { BrowserTab, css, open_tab, wait }
+import test_tabs { BrowserTab, css, open_blank_tab, open_tab, wait }
 import ./playing { accuse, click_place, open_house, read_things }
 import ./rules/space { point }
 
@@ -88,4 +88,24 @@ test "the case that takes longest to invent still opens" {
   tab = open_house(case_number: 649)
   expect tab.texts(css(".case-name")) == ["Case 649 Another Warm Evening"]
     and tab.is_visible("0 of 6")
+}
+
+// The other tests invent their cases as native code, and the page does it in JavaScript.
+test "an accusation that was saved long ago opens on the evening that it was made about" {
+  set_time_limit(2m)
+  tab = open_blank_tab()
+  tab.set_frame_rate(4)
+  tab.set_reduced_motion(true)
+  notes = `{"things":["dial","cabinet","fridge","bed"],"quirks":["hot_bottle","mouse_nest"],`
+    + `"believed":["pip"],"accused":"dad"}`
+  tab.store(:local, "house-in-heat", `{"open":999,"notebooks":[[999,` + notes + "]]}")
+  tab.visit("/")
+  expect tab.is_visible("Yes, it was Dad.")
+  expect stars(tab) == ["Named the culprit", "Dated the dial and all three true alibis"]
+  expect tab.texts(css(".truth")) == [
+    "Let go of the filing cabinet at the bang, 4:19 ago.",
+    "Was at the thermostat, and let go of the bath tap 2:46 after the bang.",
+    "Let go of the fridge door at the bang, 4:19 ago.",
+    "Let go of the bed at the bang, 4:19 ago.",
+  ]
 }

@@ -38,7 +38,8 @@ const door_shut = 15
 // With this seed, everyone is guilty at least once in the first five cases.
 const seed = 9
 
-// The same number always gives the same case.
+// The same number always gives the same case, since notes are saved by number. numbering.tests
+// fails if that stops being so.
 pub fn invent_case(number: CaseNumber) -> Case {
   var rng = random.stream(seed, number)
   twist = twist_of(number)
