@@ -24,6 +24,12 @@ test "nobody is in the hall to see the culprit at the dial" (number: CaseNumber)
   }
 }
 
+test "the residents are in four different rooms at the bang" (number: CaseNumber) {
+  case = invent_case(number)
+  poses = tracks_of(case).map(track => track.pose_at(F64(case.bang))).filter(it => it.who != :cat)
+  expect Set.of(poses.filter_map(it => room_at(it.place))).size == 4
+}
+
 test "each footprint is where its owner was at the time" (number: CaseNumber) {
   for track in tracks_of(invent_case(number)) {
     expect track.footsteps().size > 3

@@ -15,6 +15,18 @@ pub type Case {
   pub readonly culprit: Resident,
   pub readonly bang: Age,
 }
+  // A thing has at most one print, so its reading tells its whole story.
+  claim every i, touch in @evening.touches {
+    every j, other in @evening.touches { i == j or touch.thing != other.thing }
+  }
+  // Nobody can vouch for anybody else, since the residents are in different rooms at the bang.
+  claim every i, touch in @evening.touches {
+    every j, other in @evening.touches {
+      if i != j and touch.who is :person(_) and other.who is :person(_) {
+        touch.age != @bang or other.age != @bang or touch.thing.room != other.thing.room
+      }
+    }
+  }
   // Exactly one resident changed the setting.
   claim @evening.touches.count(touch => touch.thing == :dial) == 1
   claim @evening.touch_on(:dial) == some(Touch { who: :person(@culprit), thing: :dial, age: @bang })
@@ -53,12 +65,37 @@ fn has_exposed_lie(evening: Evening, liar: Resident) -> Bool {
   Thing.all.all(thing => is_no_help(evening, liar, thing))
 }
 
+// Whether these are on one thing, or put two residents in one room at the bang.
+fn do_clash(a: Touch, b: Touch, bang: Age) -> Bool {
+  if a.thing == b.thing { return true }
+  a.age == bang
+    and b.age == bang
+    and a.who != :cat
+    and b.who != :cat
+    and a.thing.room == b.thing.room
+}
+
+fn has_clash(touches: [Touch], bang: Age) -> Bool {
+  claim result or every i, a in touches {
+    every j, b in touches { i == j or not do_clash(a, b, bang) }
+  }
+
+  for i, a in touches {
+    for j, b in touches {
+      if i != j and do_clash(a, b, bang) { return true }
+    }
+  }
+
+  false
+}
+
 // Returns none if the evening wouldn't be fair.
 pub fn Case.of(take evening: Evening) -> Case? {
   if evening.touches.count(touch => touch.thing == :dial) != 1 { return none }
   turn = try evening.touch_on(:dial)
   :person(culprit) = turn.who else return none
   is_fair = turn.is_visible()
+    and not has_clash(evening.touches, turn.age)
     and Resident.all.all(it => it == culprit or has_true_alibi(evening, it, turn.age))
     and has_exposed_lie(evening, culprit)
   if not is_fair { return none }

@@ -46,3 +46,23 @@ test "an evening is refused if the lie is nearly true, or fits someone else's tr
   faded.alibis[1] = :at(:bath_tap)
   expect [near, borrowed, faded].all(evening => Case.of(evening) is none)
 }
+
+test "an evening is refused if anything is touched twice" {
+  expect Case.of(with_touch(Touch { who: :person(:pip), thing: :towel, age: 100 })) is not none
+  expect Case.of(with_touch(Touch { who: :person(:pip), thing: :fridge, age: 100 })) is none
+
+  // This print is behind the one that's read, and would have made Dad's alibi true.
+  expect Case.of(with_touch(Touch { who: :person(:dad), thing: :piano, age: 200 })) is none
+}
+
+test "an evening is refused if two residents share a room at the bang, though the cat may" {
+  var evening = dads_evening()
+  evening.touches[5].thing = :biscuit_jar
+  evening.alibis[3] = :at(:biscuit_jar)
+  expect Case.of(evening) is none
+
+  // Pip has the bathroom to himself, and the cat is still in the sitting room with Gran.
+  evening.touches[5].thing = :towel
+  evening.alibis[3] = :at(:towel)
+  expect Case.of(evening) is not none
+}

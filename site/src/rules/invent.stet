@@ -45,14 +45,8 @@ pub fn invent_case(number: CaseNumber) -> Case {
   twist = twist_of(number)
   loop {
     case = Case.of(propose(edit rng, twist)) else continue
-    if has_no_witnesses(case) and has_twist(case, twist) { return case }
+    if has_twist(case, twist) { return case }
   }
-}
-
-// Two people who were in one room at the bang could just vouch for each other.
-fn has_no_witnesses(case: Case) -> Bool {
-  at_the_bang = case.evening.touches.filter(it => it.who != :cat and it.age == case.bang)
-  Set.of(at_the_bang.map(it => it.thing.room)).size == at_the_bang.size
 }
 
 fn has_twist(case: Case, twist: Twist) -> Bool {
