@@ -1,6 +1,6 @@
 // A Case is an evening that makes a fair puzzle. The page can only play a Case, and the only way to
 // get one is from `Case.of`, so no unfair evening is ever used.
-import ./cooling { Age }
+import ./cooling { Age, cooled }
 import ./evening { Evening, Touch }
 import ./evidence { a_sure_reading_has_the_true_age, is_borne_out, reading_of }
 import ./household { Resident }
@@ -105,6 +105,45 @@ pub fn Case.of(take evening: Evening) -> Case? {
 // The thing that shows where an innocent resident was at the bang. The culprit has none.
 pub fn Case.proof_of_alibi(self, resident: Resident) -> Thing? {
   Thing.all.first_where(thing => is_proof_of_alibi(@evening, resident, @bang, thing))
+}
+
+// The claims on Case call the very checks that `Case.of` makes, so a slip in one of those would
+// leave them true. The next three lemmas say the same from the record, with the numbers written
+// out.
+
+pub proof fn a_true_alibi_left_a_print_at_the_bang(case: Case, resident: Resident) {
+  require resident != case.culprit
+  claim any touch in case.evening.touches {
+    touch.who == :person(resident)
+      and touch.age == case.bang
+      and case.evening.alibi_of(resident).fits(touch.thing)
+      and cooled(touch.thing.material, touch.age) >= 1000
+  }
+}
+
+pub proof fn the_lie_misses_the_bang(case: Case) {
+  claim every touch in case.evening.touches {
+    if case.evening.alibi_of(case.culprit).fits(touch.thing) {
+      cooled(touch.thing.material, touch.age) >= 1000
+        and (touch.who == :cat or touch.age <= case.bang - 30 or touch.age >= case.bang + 30)
+    }
+  } by {
+    prove case.evening.touch_on(touch.thing) == some(touch)
+    prove is_no_help(case.evening, case.culprit, touch.thing)
+    a_sure_reading_has_the_true_age(case.evening, :dial, case.evening.quirks)
+    a_sure_reading_has_the_true_age(case.evening, touch.thing, case.evening.quirks)
+  }
+}
+
+// A date is a stretch of time, so this asks more than that the true times are far apart.
+pub proof fn the_lie_misses_the_bang_on_the_timeline(case: Case, thing: Thing) {
+  spec evening = case.evening
+  spec reading = reading_of(evening, thing, evening.quirks)
+  claim if reading.print == :human and evening.alibi_of(case.culprit).fits(thing) {
+    reading.period is some(lie)
+      and reading_of(evening, :dial, evening.quirks).period is some(dial)
+      and (lie.oldest <= dial.newest - 30 or lie.newest >= dial.oldest + 30)
+  }
 }
 
 // With every quirk logged, the readings alone clear the three who are innocent, and never the

@@ -66,3 +66,42 @@ test "an evening is refused if two residents share a room at the bang, though th
   evening.alibis[3] = :at(:towel)
   expect Case.of(evening) is not none
 }
+
+// The dial is dated to 196–204 seconds ago. On wood, a print that's 162 seconds old is dated to
+// 158–166, and one that's 239 seconds old to 234–244.
+test "a lie is refused just when its date is within 30 seconds of the dial's" {
+  var refused = List<Int>()
+  for age in 0..=600 {
+    var evening = dads_evening()
+    evening.touches[0].age = age
+    if Case.of(evening) is none { refused.push(age) }
+  }
+
+  expect (refused.first(), refused.last(), refused.size) == (some(163), some(238), 76)
+}
+
+test "the cat's print may fit the lie, as long as it can be told from a person's" {
+  var evening = dads_evening()
+  evening.alibis[1] = :at(:sofa)
+  expect Case.of(evening) is not none
+
+  evening.alibis[1] = :at(:cabinet)
+  evening.touches.push(Touch { who: :cat, thing: :cabinet, age: 400 })
+  expect Case.of(evening) is none
+}
+
+test "an evening is refused once the dial's own print has faded" {
+  var evening = dads_evening()
+  for edit touch in evening.touches {
+    touch.age = if touch.age == 200 { 560 } else { 100 }
+  }
+
+  evening.touches[3].thing = :kitchen_chair
+  evening.touches[5].thing = :bed
+  evening.alibis[2] = :at(:kitchen_chair)
+  expect Case.of(evening) is none
+
+  // Plastic is down to 1° after 530 seconds.
+  for edit touch in evening.touches { touch.age -= 60 }
+  expect Case.of(evening) is not none
+}

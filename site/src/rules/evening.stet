@@ -22,6 +22,9 @@ pub fn Touch.is_visible(self) -> Bool {
 pub type Alibi = at(Thing) | in_room(Room) | busy(Pastime)
 
 pub fn Alibi.fits(self, thing: Thing) -> Bool {
+  claim result
+    == (self == :at(thing) or self == :in_room(thing.room) or self == :busy(thing.pastime))
+
   match self {
     :at(named) => thing == named
     :in_room(room) => thing.room == room
