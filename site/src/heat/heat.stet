@@ -1,7 +1,7 @@
 // The temperature of every surface in the house. Nothing here takes a time: a case is one moment,
 // which holds still for as long as the player looks at it.
 import ../house/parts { Part }
-import ../house/tracks { Track, tracks_of }
+import ../house/tracks { footsteps_of }
 import ../rules/case { Case }
 import ../rules/sources { Fixture, Source, fixture_source, quirk_source }
 import ../rules/space { Block, Point, Side }
@@ -22,8 +22,15 @@ pub fn Heat.of(case: Case) -> Heat {
 
   claim every i, touch in case.evening.touches { result.marks[i].cause == :touch(touch) }
 
+  // The rest of the marks are the case's footsteps, once each, and there's nothing else.
+  spec first_step = case.evening.touches.size
+  claim result.marks.size == first_step + footsteps_of(case).size
+  claim every i, step in footsteps_of(case) {
+    identical(result.marks[first_step + i].cause, :step(step))
+  }
+
   touches = case.evening.touches.map(touch => Mark.of(:touch(touch)))
-  steps = tracks_of(case).flat_map(track => track.footsteps()).map(step => Mark.of(:step(step)))
+  steps = footsteps_of(case).map(step => Mark.of(:step(step)))
   Heat {
     sources: Fixture.all.map(fixture_source) + case.evening.quirks.map(quirk_source),
     marks: touches + steps,

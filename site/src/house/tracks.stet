@@ -79,6 +79,10 @@ fn bearing_at(thing: Thing) -> F64 {
 
 pub data Footstep { who: Body, place: Point, bearing: F64, age: Age }
 
+pub fn footsteps_of(case: Case) -> List<Footstep> {
+  tracks_of(case).flat_map(track => track.footsteps())
+}
+
 pub fn Track.footsteps(self) -> List<Footstep> {
   (stride, half_stance) = if @who is :person(resident) {
     (F64(resident.height) / 3.0, 9.0)
