@@ -1,8 +1,10 @@
 // The temperature of every surface in the house. Nothing here takes a time: a case is one moment,
 // which holds still for as long as the player looks at it.
 import ../house/parts { Part }
+import ../house/shell { floor_material }
 import ../house/tracks { footsteps_of }
 import ../rules/case { Case }
+import ../rules/cooling { cooled }
 import ../rules/sources { Fixture, Source, fixture_source, quirk_source }
 import ../rules/space { Block, Point, Side }
 import ./marks { Mark }
@@ -37,6 +39,11 @@ pub fn Heat.of(case: Case) -> Heat {
   }
 }
 
+// The temperature that a surface would have if nobody had been home.
+pub spec fn Heat.unmarked(self, part: Part, side: Side, place: Point) -> Int {
+  resting_temperature(part, side, place) + @sources.sum(it => it.warmth_at(place))
+}
+
 pub fn Heat.temperature_at(self, part: Part, side: Side, place: Point) -> Int {
   // Every warm patch is within reach of a heat source, or is under a mark on that very surface.
   claim if result > resting_temperature(part, side, place) {
@@ -44,9 +51,40 @@ pub fn Heat.temperature_at(self, part: Part, side: Side, place: Point) -> Int {
       or @marks.any(it => it.is_on(part) and it.bounds.has(place))
   }
 
+  // A surface is no warmer than its marks account for, and no mark ever chills it.
+  claim 0 <= result - @unmarked(part, side, place)
+    <= @marks.sum(it => if it.is_on(part) and it.bounds.has(place) { it.warmth } else { 0 })
+
+  // Where a mark was left, all of its warmth shows on top of whatever else is there.
+  claim every mark in @marks {
+    if mark.is_on(part) and identical(place, mark.cause.place()) {
+      result >= @unmarked(part, side, place) + mark.warmth
+    }
+  }
+
   resting_temperature(part, side, place)
     + @sources.sum(it => it.warmth_at(place))
     + @marks.sum(it => it.warmth_at(part, place))
+}
+
+pub proof fn every_touch_shows(case: Case, index: Int, part: Part, side: Side) {
+  require 0 <= index < case.evening.touches.size
+
+  spec touch = case.evening.touches[index]
+  spec spot = touch.thing.spot()
+  claim if part.thing == some(touch.thing) and Heat.of(case) returns heat {
+    heat.temperature_at(part, side, spot)
+      >= heat.unmarked(part, side, spot) + cooled(touch.thing.material, touch.age)
+  }
+}
+
+pub proof fn every_footstep_shows(case: Case, index: Int, part: Part, side: Side) {
+  claim if part.layer == :floor
+      and Heat.of(case) returns heat
+      and footsteps_of(case).get(index) is some(step) {
+    heat.temperature_at(part, side, step.place)
+      >= heat.unmarked(part, side, step.place) + cooled(floor_material(step.place), step.age) / 4
+  }
 }
 
 // Just what can be felt within a block, which is much quicker to ask about.

@@ -9,6 +9,14 @@ import ./shapes { Stroke, step_shape, touch_shape }
 
 pub type Cause = touch(Touch) | step(Footstep)
 
+// The spot that was touched or stepped on.
+pub fn Cause.place(self) -> Point {
+  match self {
+    :touch(touch) => touch.thing.spot()
+    :step(step) => step.place
+  }
+}
+
 // A foot is down for a moment, and in a sock, so it leaves only this fraction of a hand's warmth.
 const footstep_fraction = 4
 
@@ -23,6 +31,8 @@ pub type Mark {
     :touch(touch) => @warmth == cooled(touch.thing.material, touch.age)
     :step(step) => @warmth == cooled(floor_material(step.place), step.age) / footstep_fraction
   }
+  // Its outline covers the spot where it was left.
+  claim @bounds.has(@cause.place()) and is_firm(contact_at(@strokes, @cause.place()))
 
 pub fn Mark.of(cause: Cause) -> Mark {
   claim identical(result.cause, cause)
@@ -33,11 +43,30 @@ pub fn Mark.of(cause: Cause) -> Mark {
     :step(step) => step_shape(step)
   }
 
-  Mark { cause, warmth, bounds: bounds_of(strokes), strokes }
+  // The prover can't follow the sines that turn an outline, so this is checked on every call.
+  bounds = bounds_of(strokes)
+  if not (bounds.has(cause.place()) and is_firm(contact_at(strokes, cause.place()))) {
+    panic("every outline covers its own spot")
+  }
+
+  Mark { cause, warmth, bounds, strokes }
 }
 
 // How warm the mark was `age` seconds ago, or none if it hadn't been left yet.
 pub fn warmth_left(cause: Cause, age: Age) -> Warmth? {
+  claim match cause {
+    :touch(touch) => if age > touch.age {
+      result is none
+    } else {
+      result is some(warmth) and warmth == cooled(touch.thing.material, touch.age - age)
+    }
+    :step(step) => if age > step.age {
+      result is none
+    } else {
+      result is some(warmth) and warmth == cooled(floor_material(step.place), step.age - age) / 4
+    }
+  }
+
   match cause {
     :touch(touch) => warmth_after(touch.thing.material, try Age.of(touch.age - age))
     :step(step) =>
@@ -54,6 +83,9 @@ fn bounds_of(strokes: [Stroke]) -> Block {
 }
 
 pub fn Mark.is_on(self, part: Part) -> Bool {
+  claim if @cause is :touch(touch) { result == (part.thing == some(touch.thing)) }
+  claim if @cause is :step(_) { result == (part.layer == :floor) }
+
   match @cause {
     :touch(touch) => part.thing == touch.thing
     :step(_) => part.layer == :floor
@@ -63,13 +95,22 @@ pub fn Mark.is_on(self, part: Part) -> Bool {
 pub fn Mark.warmth_at(self, part: Part, place: Point) -> Warmth {
   claim result <= @warmth
   claim if result > 0 { @is_on(part) and @bounds.has(place) }
+  claim if @is_on(part) and identical(place, @cause.place()) { result == @warmth }
 
   if not (@bounds.has(place) and @is_on(part)) { return 0 }
+  contact = contact_at(@strokes, place)
+  if is_firm(contact) { @warmth } else { (F64(@warmth) * contact).to_int_clamped(0, @warmth) }
+}
+
+fn is_firm(contact: F64) -> Bool { contact >= 1.0 }
+
+// How firmly the body pressed on a place, from 0 to 1.
+fn contact_at(strokes: [Stroke], place: Point) -> F64 {
   var contact = 0.0
-  for stroke in @strokes {
+  for stroke in strokes {
     outside = ((stroke.segment.distance_to(place) - stroke.radius) / stroke.blur).clamp(0.0, 1.0)
     contact = max(contact, stroke.firmness * (1.0 - outside * outside * (3.0 - 2.0 * outside)))
   }
 
-  (F64(@warmth) * contact).to_int_clamped(0, @warmth)
+  contact
 }
