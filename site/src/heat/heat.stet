@@ -5,7 +5,9 @@ import ../house/shell { floor_material }
 import ../house/tracks { footsteps_of }
 import ../rules/case { Case }
 import ../rules/cooling { cooled }
-import ../rules/sources { Fixture, Source, fixture_source, quirk_source }
+import ../rules/sources {
+  Fixture, Source, a_source_is_felt_only_inside_its_bounds, fixture_source, quirk_source,
+}
 import ../rules/space { Block, Point, Side }
 import ./marks { Mark }
 import ./resting { resting_temperature }
@@ -52,7 +54,8 @@ pub fn Heat.temperature_at(self, part: Part, side: Side, place: Point) -> Int {
   }
 
   // A surface is no warmer than its marks account for, and no mark ever chills it.
-  claim 0 <= result - @unmarked(part, side, place)
+  claim 0
+    <= result - @unmarked(part, side, place)
     <= @marks.sum(it => if it.is_on(part) and it.bounds.has(place) { it.warmth } else { 0 })
 
   // Where a mark was left, all of its warmth shows on top of whatever else is there.
@@ -93,4 +96,37 @@ pub fn Heat.within(self, block: Block) -> Heat {
     sources: @sources.filter(it => it.bounds().meets(block)),
     marks: @marks.filter(it => it.bounds.meets(block)),
   }
+}
+
+pub proof fn nothing_that_is_felt_is_left_out(
+  heat: Heat,
+  block: Block,
+  part: Part,
+  side: Side,
+  place: Point,
+) {
+  require block.has(place), place.is_nearby()
+  claim heat.within(block).temperature_at(part, side, place)
+    == heat.temperature_at(part, side, place)
+
+  prove every source in heat.sources {
+    source.bounds().meets(block) or source.warmth_at(place) == 0
+  } by {
+    a_source_is_felt_only_inside_its_bounds(source, place)
+  }
+
+  prove every mark in heat.marks { mark.bounds.meets(block) or mark.warmth_at(part, place) == 0 }
+
+  filter_sum(heat.sources, it => it.bounds().meets(block), it => it.warmth_at(place))
+  filter_sum(heat.marks, it => it.bounds.meets(block), it => it.warmth_at(part, place))
+  sum_same(
+    heat.sources,
+    it => if it.bounds().meets(block) { it.warmth_at(place) } else { 0 },
+    it => it.warmth_at(place),
+  )
+  sum_same(
+    heat.marks,
+    it => if it.bounds.meets(block) { it.warmth_at(part, place) } else { 0 },
+    it => it.warmth_at(part, place),
+  )
 }

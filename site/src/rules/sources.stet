@@ -2,11 +2,15 @@
 // has to be found. Both spread through whatever is near, so they show on the far side of a wall.
 import ./cooling { degree }
 import ./rooms { Room }
+import ./rounding { a_block_grows_to_hold_what_is_near }
 import ./space { Block, Point, Segment, point, segments_through }
 
 // A Source is `strength` warmer along its course, and half that at `core` centimeters from it.
 // Nothing of it is left at `reach`. A draft's strength is negative.
 pub data Source { course: List<Segment>, strength: Int, core: F64, reach: F64 }
+  where 0.0 < reach <= 1000.0
+    and course.size > 0
+    and course.all(it => it.from.is_nearby() and it.to.is_nearby())
 
 fn source(degrees: Int, core: Int, reach: Int, course: [Point]) -> Source {
   Source {
@@ -18,8 +22,19 @@ fn source(degrees: Int, core: Int, reach: Int, course: [Point]) -> Source {
 }
 
 pub fn Source.distance_to(self, place: Point) -> F64 {
+  claim if result < @reach {
+    any segment in @course { segment.distance_to(place) < @reach }
+  }
+
   var nearest = @reach
-  for segment in @course { nearest = min(nearest, segment.distance_to(place)) }
+  for segment in @course {
+    invariant if nearest < @reach {
+      any earlier in @course { earlier.distance_to(place) < @reach }
+    }
+
+    nearest = min(nearest, segment.distance_to(place))
+  }
+
   nearest
 }
 
@@ -35,14 +50,32 @@ pub fn Source.warmth_at(self, place: Point) -> Int {
   (F64(@strength) * share).to_int_clamped(min(@strength, 0), max(@strength, 0))
 }
 
-// Everywhere that the source can be felt is inside this.
-pub fn Source.bounds(self) -> Block {
-  var bounds = Block.between(@course[0].from, @course[0].from)
-  for segment in @course {
-    bounds = bounds.joined(Block.between(segment.from, segment.to))
+// The extra centimeter leaves room for rounding.
+pub fn Source.bounds(self) -> Block { @extent().grown(@reach + 1.0) }
+
+fn Source.extent(self) -> Block {
+  claim result.low.is_nearby() and result.high.is_nearby()
+  claim every segment in @course { result.has(segment.from) and result.has(segment.to) }
+
+  var extent = Block.between(@course[0].from, @course[0].from)
+  for i, segment in @course {
+    invariant extent.low.is_nearby() and extent.high.is_nearby()
+    invariant every j in 0..i { extent.has(@course[j].from) and extent.has(@course[j].to) }
+
+    extent = extent.joined(Block.between(segment.from, segment.to))
   }
 
-  bounds.grown(@reach)
+  extent
+}
+
+pub proof fn a_source_is_felt_only_inside_its_bounds(felt: Source, place: Point) {
+  require place.is_nearby()
+  claim if felt.warmth_at(place) != 0 { felt.bounds().has(place) }
+
+  if felt.course.first_where(it => it.distance_to(place) < felt.reach) is some(segment) {
+    prove felt.extent().has(segment.from) and felt.extent().has(segment.to)
+    a_block_grows_to_hold_what_is_near(felt.extent(), segment, place, felt.reach)
+  }
 }
 
 pub table Fixture  | label: Str {

@@ -1,4 +1,5 @@
 // Points and boxes, in centimeters. x runs east, y runs south, and z runs up from the floor.
+import ./rounding { is_beside, near_on_one_axis, no_side_is_longer_than_the_diagonal }
 
 pub data Point { x: F64 = 0.0, y: F64 = 0.0, z: F64 = 0.0 }
 pub Point is vector
@@ -23,10 +24,20 @@ pub fn toward(bearing: F64) -> Point { Point { x: bearing.cos(), y: bearing.sin(
 // For someone who faces this way, the direction of their right hand.
 pub fn Point.to_the_right(self) -> Point { Point { x: -@y, y: @x } }
 
+// Within 100 meters of the house, rounding errors are far smaller than a centimeter.
+pub fn Point.is_nearby(self) -> Bool { @x.abs() <= 1e4 and @y.abs() <= 1e4 and @z.abs() <= 1e4 }
+
 pub data Segment { from: Point, to: Point }
 
 // This is the inner loop of every thermal picture, so it makes no Points along the way.
 pub fn Segment.distance_to(self, place: Point) -> F64 {
+  claim if @from.is_nearby() and @to.is_nearby() and place.is_nearby() and result <= 1e4 {
+    result >= 0.0
+      and is_beside(place.x, @from.x, @to.x, result + 0.5)
+      and is_beside(place.y, @from.y, @to.y, result + 0.5)
+      and is_beside(place.z, @from.z, @to.z, result + 0.5)
+  }
+
   dx = @to.x - @from.x
   dy = @to.y - @from.y
   dz = @to.z - @from.z
@@ -38,7 +49,20 @@ pub fn Segment.distance_to(self, place: Point) -> F64 {
   off_x = x - dx * along
   off_y = y - dy * along
   off_z = z - dz * along
-  (off_x * off_x + off_y * off_y + off_z * off_z).sqrt()
+  distance = (off_x * off_x + off_y * off_y + off_z * off_z).sqrt()
+  prove if @from.is_nearby() and @to.is_nearby() and place.is_nearby() and distance <= 1e4 {
+    is_beside(place.x, @from.x, @to.x, distance + 0.5)
+      and is_beside(place.y, @from.y, @to.y, distance + 0.5)
+      and is_beside(place.z, @from.z, @to.z, distance + 0.5)
+  } by {
+    prove 0.0 <= along <= 1.0
+    no_side_is_longer_than_the_diagonal(off_x, off_y, off_z)
+    near_on_one_axis(place.x, @from.x, @to.x, along, distance)
+    near_on_one_axis(place.y, @from.y, @to.y, along, distance)
+    near_on_one_axis(place.z, @from.z, @to.z, along, distance)
+  }
+
+  distance
 }
 
 pub fn segments_through(points: [Point]) -> List<Segment> {
