@@ -15,6 +15,8 @@ import ./resting { resting_temperature }
 pub type Heat { pub readonly sources: List<Source>, pub readonly marks: List<Mark> }
 
 pub fn Heat.of(case: Case) -> Heat {
+  claim never uses Clock
+
   // The sources are the fixtures and this case's quirks, and no touch is made up or left out.
   claim identical(
     result.sources,

@@ -28,6 +28,8 @@ pub type Imager {
 }
 
 pub fn Imager.new(take heat: Heat) -> Imager {
+  claim never uses Clock
+
   faces = faces_of(house)
   var tilings = List<Tiling>(), tile_count = 0
   for face in faces {
@@ -62,6 +64,8 @@ pub fn Imager.look(self, edit frame: Frame, camera: Camera) { frame.draw(@faces,
 
 // Fills in red, green, blue and alpha for each pixel of a frame that it has just looked through.
 pub fn Imager.paint(edit self, edit pixels: [u8], frame: Frame, camera: Camera) {
+  claim never uses Clock
+
   for row in 0..frame.height {
     var column: Pixels = 0
     while column < frame.width {

@@ -1,7 +1,7 @@
 // What the player has logged in one case, and how well she did.
 import json { Json }
-import ../rules/case { Case }
-import ../rules/evidence { Reading, reading_of }
+import ../rules/case { Case, the_readings_name_the_culprit }
+import ../rules/evidence { Reading, is_borne_out, reading_of }
 import ../rules/household { Resident }
 import ../rules/sources { Quirk }
 import ../rules/things { Thing }
@@ -25,6 +25,16 @@ pub fn Notebook.write(edit self, entry: Entry) {
   claim if old @accused is none and entry is :accusation(resident) { @accused == resident }
   claim if entry is not :accusation(_) { @accused == old @accused }
 
+  // Until then, she has logged just what she had before, and this entry.
+  claim if old @accused is none {
+    (every thing: Thing {
+      @things.has(thing) == (old @things.has(thing) or entry == :thing(thing))
+    })
+      and (every quirk: Quirk {
+        @quirks.has(quirk) == (old @quirks.has(quirk) or entry == :quirk(quirk))
+      })
+  }
+
   if @accused is not none { return }
   match entry {
     :thing(thing) => @things.add(thing)
@@ -47,8 +57,22 @@ pub fn Notebook.unlogged(self, case: Case) -> List<Quirk> {
   case.evening.quirks.filter(quirk => not @quirks.has(quirk))
 }
 
+// The page takes its readings with what the notebook has logged, so this is the case's own lemma as
+// the player meets it.
+pub proof fn a_full_notebook_names_the_culprit(notebook: Notebook, case: Case, resident: Resident) {
+  require every quirk in case.evening.quirks { notebook.quirks.has(quirk) }
+
+  spec alibi = case.evening.alibi_of(resident)
+  claim is_borne_out(alibi, case.evening, notebook.logged(case)) == (resident != case.culprit)
+
+  filter_all(case.evening.quirks, quirk => notebook.quirks.has(quirk))
+  the_readings_name_the_culprit(case, resident)
+}
+
 // The dial comes first, and then the rest in the order that they seem to have been let go.
 pub fn Notebook.readings(self, case: Case) -> List<Reading> {
+  claim never uses Clock
+
   Thing.all
     .filter(thing => @has_read(thing))
     .map(thing => reading_of(case.evening, thing, @logged(case)))

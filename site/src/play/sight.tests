@@ -16,6 +16,11 @@ test "every thing that could be an alibi is in view on arriving in its room" {
   }
 }
 
+test "the front door's handle is in view on looking back down the hall" {
+  camera = Camera.aimed(camera_in(:hall).eye, Thing.door_handle.spot(), 0.6)
+  expect targets_in(camera).map(it => it.thing) == [:door_handle]
+}
+
 test "a thing behind a wall is no target" {
   expect targets_in(camera_in(:hall)).map(it => it.thing) == [:dial]
 }
