@@ -72,6 +72,7 @@ pub fn Heat.temperature_at(self, part: Part, side: Side, place: Point) -> Int {
     + @marks.sum(it => it.warmth_at(part, place))
 }
 
+// These two follow a recorded touch or footstep all the way to the temperature of its surface.
 pub proof fn every_touch_shows(case: Case, index: Int, part: Part, side: Side) {
   require 0 <= index < case.evening.touches.size
 
@@ -100,6 +101,7 @@ pub fn Heat.within(self, block: Block) -> Heat {
   }
 }
 
+// The picture takes its temperatures through `within`, and they are the whole house's.
 pub proof fn nothing_that_is_felt_is_left_out(
   heat: Heat,
   block: Block,
@@ -111,21 +113,18 @@ pub proof fn nothing_that_is_felt_is_left_out(
   claim heat.within(block).temperature_at(part, side, place)
     == heat.temperature_at(part, side, place)
 
+  // Whatever is left out adds nothing at this place.
   prove every source in heat.sources {
     source.bounds().meets(block) or source.warmth_at(place) == 0
   } by {
     a_source_is_felt_only_inside_its_bounds(source, place)
   }
 
+  // The same goes for the marks.
   prove every mark in heat.marks { mark.bounds.meets(block) or mark.warmth_at(part, place) == 0 }
 
   filter_sum(heat.sources, it => it.bounds().meets(block), it => it.warmth_at(place))
   filter_sum(heat.marks, it => it.bounds.meets(block), it => it.warmth_at(part, place))
-  sum_same(
-    heat.sources,
-    it => if it.bounds().meets(block) { it.warmth_at(place) } else { 0 },
-    it => it.warmth_at(place),
-  )
   sum_same(
     heat.marks,
     it => if it.bounds.meets(block) { it.warmth_at(part, place) } else { 0 },

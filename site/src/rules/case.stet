@@ -128,9 +128,12 @@ pub proof fn the_lie_misses_the_bang(case: Case) {
         and (touch.who == :cat or touch.age <= case.bang - 30 or touch.age >= case.bang + 30)
     }
   } by {
+    // Nothing is touched twice, so this is the print that `Case.of` checked.
     prove case.evening.touch_on(touch.thing) == some(touch)
     prove is_no_help(case.evening, case.culprit, touch.thing)
     a_sure_reading_has_the_true_age(case.evening, :dial, case.evening.quirks)
+
+    // Each date holds its true time, so the times are at least as far apart as the dates.
     a_sure_reading_has_the_true_age(case.evening, touch.thing, case.evening.quirks)
   }
 }

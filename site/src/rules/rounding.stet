@@ -35,8 +35,6 @@ pub proof fn a_block_grows_to_hold_what_is_near(
   require segment.distance_to(place) < reach <= 1e4
   claim block.grown(reach + 1.0).has(place)
 
-  prove segment.from.is_nearby() and segment.to.is_nearby()
-
   spec distance = segment.distance_to(place)
   within_on_one_axis(
     place.x, segment.from.x, segment.to.x, block.low.x, block.high.x, distance, reach,

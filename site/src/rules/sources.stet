@@ -27,13 +27,7 @@ pub fn Source.distance_to(self, place: Point) -> F64 {
   }
 
   var nearest = @reach
-  for segment in @course {
-    invariant if nearest < @reach {
-      any earlier in @course { earlier.distance_to(place) < @reach }
-    }
-
-    nearest = min(nearest, segment.distance_to(place))
-  }
+  for segment in @course { nearest = min(nearest, segment.distance_to(place)) }
 
   nearest
 }
@@ -73,7 +67,6 @@ pub proof fn a_source_is_felt_only_inside_its_bounds(felt: Source, place: Point)
   claim if felt.warmth_at(place) != 0 { felt.bounds().has(place) }
 
   if felt.course.first_where(it => it.distance_to(place) < felt.reach) is some(segment) {
-    prove felt.extent().has(segment.from) and felt.extent().has(segment.to)
     a_block_grows_to_hold_what_is_near(felt.extent(), segment, place, felt.reach)
   }
 }

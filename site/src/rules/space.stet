@@ -55,6 +55,7 @@ pub fn Segment.distance_to(self, place: Point) -> F64 {
       and is_beside(place.y, @from.y, @to.y, distance + 0.5)
       and is_beside(place.z, @from.z, @to.z, distance + 0.5)
   } by {
+    // The nearest point is on the segment, so on each axis it's between the two ends.
     prove 0.0 <= along <= 1.0
     no_side_is_longer_than_the_diagonal(off_x, off_y, off_z)
     near_on_one_axis(place.x, @from.x, @to.x, along, distance)
