@@ -1,7 +1,7 @@
 import ../house/house { house, touched_part }
 import ../rules/evidence { reading_of }
 import ../rules/examples { dads_evening }
-import ../rules/invent { CaseNumber, invent_case }
+import ../rules/invent { CaseNumber, invent_case, last_case }
 import ../rules/space { point }
 import ../rules/things { Thing, placing }
 
@@ -44,4 +44,14 @@ test "looking at only what's near gives the same temperature" (x: u8, y: u8) {
   heat = dads_heat()
   near = heat.within(Block.between(place, place))
   expect near.temperature_at(floor, :top, place) == heat.temperature_at(floor, :top, place)
+}
+
+// Mark.of panics at an outline that misses its own spot, so this also shows that no case has one.
+test "in every case, each footprint is on a floor that nothing stands on" {
+  set_time_limit(120s)
+  for mark in Heat.of(invent_case(each(1..=last_case))).marks {
+    :step(step) = mark.cause else continue
+    expect house.any(it => it.layer == :floor and it.block.has(step.place))
+    expect not house.any(it => it.layer != :floor and it.block.has(step.place.at_height(1.5)))
+  }
 }

@@ -1,5 +1,5 @@
 import ../heat/heat { Heat }
-import ../house/tracks { tracks_of }
+import ../house/tracks { footsteps_of, tracks_of }
 import ../rules/invent { CaseNumber, invent_case }
 import ../rules/things { Thing }
 
@@ -22,4 +22,12 @@ test "a print appears when it's let go, and fades to what the player found" {
   expect not glows_at(242, marks).any(it => it.place == dial)
   expect glows_at(241, marks).first_where(it => it.place == dial)?.warmth == 12_000
   expect glows_at(0, marks).map(it => it.warmth) == marks.map(it => Int(it.warmth))
+}
+
+test "the replay glows wherever someone has been by then, and nowhere else" (age: Age) {
+  case = invent_case(1)
+  prints = case.evening.touches.filter(it => it.age >= age).map(it => (it.thing.spot(), false))
+  footprints = footsteps_of(case).filter(it => it.age >= age).map(it => (it.place, true))
+  glows = glows_at(age, Heat.of(case).marks)
+  expect glows.map(it => (it.place, it.is_footprint)) == prints + footprints
 }
