@@ -63,6 +63,25 @@ test "each case keeps its own notes, and starting over wipes just one" {
   expect tab.texts(css(".reading .when span")) == ["4:06–3:56 ago"]
 }
 
+// On a short screen, "Start this one over" comes up just where "It was Dad" has been.
+test "a second press on the accusation doesn't wipe the case" {
+  set_time_limit(2m)
+  tab = open_house()
+  tab.resize(360, 640)
+  read_things(tab, [:dial, :basin, :biscuit_jar, :armchair])
+  tab.click("Accuse Dad")
+  wait(1s)
+  tab.hover("It was Dad")
+  for _ in 0..2 {
+    tab.pointer_down()
+    tab.pointer_up()
+    wait(250ms)
+  }
+
+  tab.reload()
+  expect stars(tab) == ["Named the culprit", "Dated the dial and all three true alibis"]
+}
+
 test "the last case has no next one" {
   set_time_limit(2m)
   tab = open_house(case_number: 999)
