@@ -8,6 +8,13 @@ import ./views/investigation { Investigation }
 import ./views/replay { Replay }
 import ./views/verdict { Verdict }
 
+// Neither of these can be undone, so the page takes no single press as enough for one.
+claim before game.start_over() { dialog.confirm returned true }
+claim before game.write(entry) { entry is not :accusation(_) or dialog.confirm returned true }
+
+// Nothing else changes what's saved.
+claim never uses Storage.set except [game.write, game.open_case, game.start_over]
+
 fn press(event: KeyEvent) {
   if game.notebook.accused is not none or event.ctrl or event.meta or event.alt { return }
   if event.code != "KeyE" { walk.press(event) } else if not event.repeat { inspection.pick() }
