@@ -58,7 +58,11 @@ test "each case keeps its own notes, and starting over wipes just one" {
   read_things(tab, [:dial, :bed])
   accuse(tab, :juno)
   tab.click("Start this one over")
-  expect tab.count(css(".reading")) == 0
+  tab.click("Keep them")
+  expect tab.is_visible("Yes, it was Juno.")
+  tab.click("Start this one over")
+  tab.click("Start over")
+  expect tab.count(css(".reading")) == 0 and tab.is_visible("0 of 4")
   tab.click("Previous case")
   expect tab.texts(css(".reading .when span")) == ["4:06–3:56 ago"]
 }
@@ -100,6 +104,28 @@ test "two tabs share one notebook, and an accusation never lands on another case
   second.click("Next case")
   if first.is_visible("It was Dad") { first.click("It was Dad") }
   expect first.count(css(".verdict")) == 0 and first.is_visible("0 of 4")
+}
+
+test "starting over wipes only the notes that she was asked about" {
+  set_time_limit(2m)
+  (first, second) = (open_house(), open_tab("/"))
+  accuse(first, :dad)
+  first.click("Start this one over")
+  second.click("Start this one over")
+  second.click("Start over")
+  second.click("Believe Pip")
+  first.click("Start over")
+  expect second.is_checked("Believe Pip")
+
+  // Both cases now have the same notes, so only their numbers tell them apart.
+  accuse(first, :dad)
+  second.click("Next case")
+  second.click("Believe Pip")
+  accuse(second, :dad)
+  first.click("Start this one over")
+  second.click("Previous case")
+  first.click("Start over")
+  expect second.is_visible("Yes, it was Dad.")
 }
 
 test "the case that takes longest to invent still opens" {

@@ -1,5 +1,6 @@
 // Who did it, how well the player did, and what everyone was really up to.
 import icons { Icon }
+import widgets/dialog
 import ../play/notebook { Merit }
 import ../play/verdict { truth_about }
 import ../play/words { activity }
@@ -28,7 +29,7 @@ pub view Verdict(accused: Resident) {
       if CaseNumber.of(game.number + 1) is some(next) {
         <button class="primary" on.click={game.open_case(next)}>"Take case {next}"</button>
       }
-      <button class="ghost" on.click={game.start_over()}>"Start this one over"</button>
+      <button class="ghost" on.click={await ask_to_start_over()}>"Start this one over"</button>
     </div>
   </section>
   <section aria-labelledby="truth">
@@ -37,6 +38,21 @@ pub view Verdict(accused: Resident) {
       for resident in Resident.all { <Truth resident={resident}/> }
     </ul>
   </section>
+}
+
+fn ask_to_start_over() {
+  number = game.number
+  notebook = game.notebook
+  is_sure = await dialog.confirm(
+    "Start case {number} over?",
+    detail: "Your notes on it, your accusation and your stars will be erased.",
+    accept: "Start over",
+    decline: "Keep them",
+    is_destructive: true,
+  )
+
+  // Another tab may have opened another case meanwhile, or begun new notes on this one.
+  if is_sure and game.number == number and game.notebook == notebook { game.start_over() }
 }
 
 view Star(merit: Merit) {
