@@ -62,6 +62,15 @@ test "a click on the floor walks her there" {
   expect position_of(tab)?.contains("left: 50.42%; top: 50.52%") == true
 }
 
+test "a click on the floor between the sofa and the piano doesn't send her behind the wall" {
+  set_time_limit(2m)
+  tab = open_house()
+  tab.click("Go to the sitting room")
+  start = position_of(tab)
+  click_place(tab, :sitting_room, point(508, 597))
+  expect position_of(tab) != start and room_of(tab) == ["sitting room"]
+}
+
 test "both screens fit a phone, where a tap logs a quirk" {
   set_time_limit(2m)
   tab = open_house()
