@@ -1,5 +1,5 @@
 // Where there's room to stand, and how to get there. The floor is cut into square cells.
-import ../rules/rooms { house_depth, house_width }
+import ../rules/rooms { house_depth, house_width, room_at }
 import ../rules/space { Block, Point, point }
 import ../rules/things { Thing, placing }
 import ./house { house }
@@ -75,15 +75,13 @@ fn ways_toward(goal: Int, is_free: [Bool]) -> List<Int?> {
 
 pub fn can_stand_at(place: Point) -> Bool { cell_at(place) is some(cell) and is_open[cell] }
 
+// Only the place's own room counts, since a cell behind a wall may be nearer than any in front.
 fn nearest_cell(place: Point) -> Int {
-  var best = 0, least = F64.infinity()
-  for cell in 0..cell_count {
-    if not is_open[cell] { continue }
-    distance = middle_of(cell).distance_to(place)
-    if distance < least { (best, least) = (cell, distance) }
-  }
-
-  best
+  room = room_at(place) else panic("every walk is indoors")
+  cells_under(room.block())
+      .filter(cell => is_open[cell])
+      .min_by(cell => middle_of(cell).distance_to(place).ordered_bits())
+    else panic("every room has space to stand in")
 }
 
 // Where someone stands to touch a thing, or before they sit on it.
@@ -100,7 +98,8 @@ fn is_straight_walk(from: Point, to: Point) -> Bool {
   true
 }
 
-// The corners of a walk that starts at `from`, and ends as near to `to` as there's room for.
+// The corners of a walk that starts at `from`, and ends in the room of `to`, as near to it as
+// there's space for.
 pub fn route(from: Point, to: Point) -> List<Point> {
   goal = nearest_cell(to)
   next = ways_toward(goal, is_open)
