@@ -32,6 +32,16 @@ test "she walks while a key is held, and a key ends an errand" {
   expect stopped != start and position_of(tab) == stopped and room_of(tab) == ["hall"]
 }
 
+test "she walks on while W is held, though the up arrow has been let go" {
+  set_time_limit(2m)
+  tab = open_house()
+  tab.key_down("w")
+  tab.press("up")
+  start = position_of(tab)
+  wait(500ms)
+  expect position_of(tab) != start
+}
+
 test "a drag turns her, until it's let go" {
   set_time_limit(2m)
   tab = open_house(is_animated: true)
