@@ -143,3 +143,23 @@ test "each key and each drag moves the view the way that it should" {
   tab.pointer_up()
   expect dial_ring(tab).x > before.x + 50.0 and dial_ring(tab).y > before.y + 30.0
 }
+
+test "each key moves her from when it's pressed until it's let go, whatever the others do" {
+  set_time_limit(2m)
+  tab = open_house()
+  keys: List<Text> = ["w", "s", "up", "down", "a", "d", "left", "right", "r", "f"]
+  var cut_short = List<Text>()
+  for held in keys {
+    tab.key_down(held)
+    for other in keys.filter(it => it != held) { tab.press(other) }
+    before = dial_ring(tab)
+    wait(250ms)
+    tab.key_up(held)
+    stopped = dial_ring(tab)
+    if stopped == before { cut_short.push(held) }
+    wait(200ms)
+    expect dial_ring(tab) == stopped
+  }
+
+  expect cut_short == []
+}
