@@ -21,7 +21,8 @@ table move_for(code: Str) -> Move? {
   else                  => none
 }
 
-var held = Set<Move>()
+// The codes of the keys that are down. Two of them may stand for the same move.
+var held = Set<Text>()
 
 live steering = Steering {
   forward: axis(:back, :forward),
@@ -31,20 +32,20 @@ live steering = Steering {
 }
 
 fn axis(less: Move, more: Move) -> F64 {
-  (if @held.has(more) { 1.0 } else { 0.0 }) - (if @held.has(less) { 1.0 } else { 0.0 })
+  (if is_held(more) { 1.0 } else { 0.0 }) - (if is_held(less) { 1.0 } else { 0.0 })
 }
+
+fn is_held(wanted: Move) -> Bool { @held.any(code => move_for(code) == wanted) }
 
 pub fn press(event: KeyEvent) {
-  move = move_for(event.code) else return
+  if move_for(event.code) is none { return }
   event.prevent_default()
-  @held.add(move)
+  @held.add(event.code)
 }
 
-pub fn release(event: KeyEvent) {
-  if move_for(event.code) is some(move) { @held.swap_remove(move) }
-}
+pub fn release(event: KeyEvent) { @held.swap_remove(event.code) }
 
-pub fn release_all() { @held = Set<Move>() }
+pub fn release_all() { @held = Set<Text>() }
 
 // A key that's let go in another window is never reported.
 task release_on_leaving {
