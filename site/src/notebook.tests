@@ -78,6 +78,21 @@ test "logging a pipe corrects the date that it had skewed" {
   expect dates(tab) == ["5:46–5:30 ago", "5:49–5:28 ago"] and tab.count(css(".is-doubtful")) == 0
 }
 
+// In case 4, Dad let go of the radio at the bang, 3:59 ago, under the hole in the insulation.
+test "a draft makes a print look older, and it's marked as skewed until the draft is logged" {
+  set_time_limit(2m)
+  tab = open_house(case_number: 4)
+  read_things(tab, [:radio])
+  expect tab.texts(css(".is-doubtful .when small")) == ["skewed"]
+  expect tab.has_text(css(".account"), "It seems to have been let go 5:05–4:52 ago.")
+  expect tab.texts(css(".doubt")) == ["Something that you haven't logged is chilling it."]
+
+  click_place(tab, :bedroom, point(1130, 6, 180))
+  expect tab.texts(css(".correction"))
+    == ["It chills the radio by 1.0°, and your reading now allows for that."]
+  expect dates(tab) == ["4:04–3:54 ago"] and tab.count(css(".is-doubtful")) == 0
+}
+
 test "the picture and the meter show the pipe, and the E key logs it" {
   set_time_limit(2m)
   tab = open_house()

@@ -15,3 +15,18 @@ test "the advice is to read the dial, and then to clear up any doubt" {
   expect advice_after([:dial, :fridge]).starts_with("The bang was 3:24–3:16 ago.")
   expect advice_after([:dial, :armchair]).starts_with("Something is warming the armchair")
 }
+
+// She matches a vague alibi to its things by the label that each has on the timeline.
+test "a vague alibi has the label of the things that fit it, and of no others" {
+  for pastime in Pastime.all.filter(it => it != :passing) {
+    expect Pastime.all.filter(it => activity(:busy(pastime)).contains(it.label)) == [pastime]
+  }
+}
+
+test "a card tells the cat from a person, and a seat from a handle" {
+  shapes = [Thing.sofa, :armchair, :fridge].map(
+    it => Text(account_of(reading_of(dads_evening(), it, [])).cut(',').0)
+  )
+  expect shapes
+    == ["A round patch with a tail", "The shape of someone sitting", "The print of a hand"]
+}
