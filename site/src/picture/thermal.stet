@@ -60,7 +60,11 @@ fn cell_size(face: Face) -> F64 {
 // One more than is needed for a whole number, so that the far edge itself is in a tile.
 fn tiles_for(cells: F64) -> Int { cells.to_int_clamped(0, 10_000) / tile_cells + 1 }
 
-pub fn Imager.look(self, edit frame: Frame, camera: Camera) { frame.draw(@faces, camera) }
+pub fn Imager.look(self, edit frame: Frame, camera: Camera) {
+  claim never uses Clock
+
+  frame.draw(@faces, camera)
+}
 
 // Fills in red, green, blue and alpha for each pixel of a frame that it has just looked through.
 pub fn Imager.paint(edit self, edit pixels: [u8], frame: Frame, camera: Camera) {
