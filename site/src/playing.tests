@@ -8,15 +8,19 @@ import ./rules/things { Thing }
 
 pub const thermal_view = ".viewfinder canvas"
 
-// Every frame has to be painted, so the tests ask for few. With less motion, a walk is instant.
+pub const saved_key = "house-in-heat"
+
 pub fn open_house(case_number: Int = 1, is_animated: Bool = false) -> BrowserTab {
+  text = `{"open":` + "{case_number}" + `,"notebooks":[]}`
+  open_saved(if case_number == 1 { none } else { text }, is_animated: is_animated)
+}
+
+// Every frame has to be painted, so the tests ask for few. With less motion, a walk is instant.
+pub fn open_saved(text: Str?, is_animated: Bool = false) -> BrowserTab {
   tab = open_blank_tab()
   tab.set_frame_rate(10)
   tab.set_reduced_motion(not is_animated)
-  if case_number != 1 {
-    tab.store(:local, "house-in-heat", `{"open":` + "{case_number}" + `,"notebooks":[]}`)
-  }
-
+  tab.store(:local, saved_key, text)
   tab.visit("/")
   tab
 }

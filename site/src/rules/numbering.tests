@@ -1,11 +1,13 @@
 // Notes and accusations are saved by case number, so a number has to mean the same evening for
 // good. If a change fails these tests, then it would put players' notes on another evening. Undo
-// it, or give the slot in state/game.stet a new key, and only then record the new answers here.
+// it, and never record new answers here.
 import codec
 import sha256 { sha256 }
 import ./evening { Alibi }
+import ./evidence { reading_of }
 import ./household { Resident }
-import ./invent { CaseNumber, invent_case }
+import ./invent { CaseNumber, invent_case, last_case }
+import ./things { Thing }
 
 fn alibi_text(alibi: Alibi) -> Text {
   match alibi {
@@ -51,4 +53,22 @@ test "every number still means the evening that it first did" {
   expect fingerprint(400, 599) == "b82e5a932cc693d1"
   expect fingerprint(600, 799) == "c92a368682bfdb76"
   expect fingerprint(800, 999) == "5a14d06aed063578"
+}
+
+test "every case still has the culprit and the readings that it first did" {
+  set_time_limit(120s)
+  var text = ""
+  for number in 1..=last_case {
+    case = invent_case(number)
+    text.add("{number} {case.culprit.name}\n")
+    for logged in [[], case.evening.quirks] {
+      for thing in Thing.all.sorted_by(it => it.name) {
+        reading = reading_of(case.evening, thing, logged)
+        date = reading.period.map(it => "{it.oldest} to {it.newest}") else "no date"
+        text.add("{thing.name} {reading.print.name} {reading.warmth} {reading.skew} {date}\n")
+      }
+    }
+  }
+
+  expect codec.hex(sha256(text)[..8]) == "f0a1c48edb0157fb"
 }
