@@ -86,6 +86,30 @@ test "a second press on the accusation doesn't wipe the case" {
   expect stars(tab) == ["Named the culprit", "Dated the dial and all three true alibis"]
 }
 
+test "more presses on the accusation don't wipe the case either, though she still can" {
+  set_time_limit(3m)
+  (width, height) = each((360, 640), (320, 568), (390, 844), (1280, 800))
+  tab = open_house()
+  tab.resize(width, height)
+  for presses in [2, 3, 4, 6] {
+    read_things(tab, [:dial])
+    tab.click("Accuse Dad")
+    wait(1s)
+    tab.hover("It was Dad")
+    for _ in 0..presses {
+      tab.pointer_down()
+      tab.pointer_up()
+      wait(250ms)
+    }
+
+    tab.reload()
+    expect tab.is_visible("Yes, it was Dad.")
+    tab.click("Start this one over")
+    tab.click("Start over")
+    expect tab.count(css(".reading")) == 0 and tab.is_visible("0 of 3")
+  }
+}
+
 test "the last case has no next one" {
   set_time_limit(2m)
   tab = open_house(case_number: 999)
