@@ -1,6 +1,7 @@
 // Naming the culprit, and moving between cases. Case 1 is Dad's doing, and case 2 is Juno's.
-import test_tabs { BrowserTab, css, open_blank_tab, open_tab, wait }
+import test_tabs { BoundingBox, BrowserTab, css, open_blank_tab, open_tab, wait }
 import ./playing { accuse, click_place, open_house, read_things }
+import ./rules/household { Resident }
 import ./rules/space { point }
 
 with test_tabs
@@ -108,6 +109,62 @@ test "more presses on the accusation don't wipe the case either, though she stil
     tab.click("Start over")
     expect tab.count(css(".reading")) == 0 and tab.is_visible("0 of 3")
   }
+}
+
+// Phones either way up, tablets and desktops, and both sides of each width where the layout
+// changes.
+const screens: List<(Int, Int)> = [
+  (240, 320), (280, 653), (320, 568), (360, 640), (390, 844), (430, 932), (568, 320), (639, 360),
+  (640, 360), (768, 1024), (999, 700), (1000, 700), (1280, 800), (2560, 1440),
+]
+
+fn box_on_each_screen(tab: BrowserTab, target: Str) -> List<BoundingBox> {
+  screens.map(((width, height)) => {
+    tab.resize(width, height)
+    tab.bounding_box(target)
+  })
+}
+
+// Only the gap from side to side counts, since the page may be scrolled to any height.
+fn gap_across(a: BoundingBox, b: BoundingBox) -> F64 {
+  max(a.x - (b.x + b.width), b.x - (a.x + a.width))
+}
+
+test "on any screen, the button that erases is well clear of each one that leads to it" {
+  set_time_limit(3m)
+  tab = open_house(case_number: each(1, 999))
+  var leading = List<List<BoundingBox>>()
+  for resident in Resident.all {
+    tab.click("Accuse {resident.label}")
+    leading.push(box_on_each_screen(tab, "It was {resident.label}"))
+    tab.click("Keep looking")
+  }
+
+  accuse(tab, :dad)
+  leading.push(box_on_each_screen(tab, "Start this one over"))
+  tab.click("Start this one over")
+  var too_close = List<(Int, Int)>()
+  for i, erasing in box_on_each_screen(tab, "Start over") {
+    if leading.any(boxes => gap_across(boxes[i], erasing) < 8.0) { too_close.push(screens[i]) }
+  }
+
+  expect too_close == []
+}
+
+test "Enter, however often it's pressed, wipes nothing, though the keyboard or a finger can" {
+  set_time_limit(2m)
+  tab = open_house()
+  accuse(tab, :dad)
+  tab.focus("Start this one over")
+  for _ in 0..5 { tab.press("enter") }
+  expect tab.is_focused("Keep them")
+  tab.press("tab")
+  tab.press("enter")
+  expect tab.is_visible("0 of 3")
+
+  tab.resize(360, 640)
+  for label in ["Accuse Dad", "It was Dad", "Start this one over", "Start over"] { tab.tap(label) }
+  expect tab.is_visible("0 of 3")
 }
 
 test "the last case has no next one" {
