@@ -28,6 +28,12 @@
 
 html, body { background: var(--night); color: var(--ink); }
 
+/* Presses on one spot must never erase a case. So the button that erases keeps to the left half of
+   the window, and those that lead to it keep to the right: "It was Dad" here, and "Start this one
+   over" in verdict.css. */
+.confirm-buttons button { max-width: calc(50% - 4px); height: auto; white-space: normal; }
+.confirm-buttons .danger { order: -1; margin-right: auto; }
+
 /* Both screens have a picture on the left, and a notebook on the right. */
 .spread {
   display: grid;

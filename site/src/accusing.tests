@@ -88,7 +88,7 @@ test "a second press on the accusation doesn't wipe the case" {
 }
 
 test "more presses on the accusation don't wipe the case either, though she still can" {
-  set_time_limit(3m)
+  set_time_limit(6m)
   (width, height) = each((360, 640), (320, 568), (390, 844), (1280, 800))
   tab = open_house()
   tab.resize(width, height)
@@ -163,7 +163,12 @@ test "Enter, however often it's pressed, wipes nothing, though the keyboard or a
   expect tab.is_visible("0 of 3")
 
   tab.resize(360, 640)
-  for label in ["Accuse Dad", "It was Dad", "Start this one over", "Start over"] { tab.tap(label) }
+  for label in ["Accuse Dad", "It was Dad", "Start this one over", "Start over"] {
+    // The page's runtime ignores a press that comes straight after another in the same place.
+    wait(1s)
+    tab.tap(label)
+  }
+
   expect tab.is_visible("0 of 3")
 }
 

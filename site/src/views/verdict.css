@@ -34,7 +34,11 @@ blockquote { margin: 0; padding: 0; border: 0; color: var(--ink); font: italic 1
 .merits { gap: 3px; margin: 4px 0; color: var(--ink-soft); font-size: 0.85rem; text-align: left; }
 .is-earned { color: var(--ink); }
 .is-earned :global(svg) { color: var(--warm); fill: currentColor; }
-.onward { display: flex; flex-wrap: wrap; gap: 8px; justify-content: center; }
+
+/* Starting over keeps to the right half, for the reason that style.css gives. */
+.onward { display: grid; grid-template-columns: repeat(2, minmax(0, 1fr)); gap: 8px; }
+.onward button { height: auto; padding-inline: 4px; white-space: normal; }
+.start-over { grid-column: 2; }
 
 .truths { gap: 6px; }
 .truths li { padding: 7px 10px; border-radius: 8px; background: var(--panel); }
