@@ -1,6 +1,6 @@
 // Opening the notes that were saved before.
-import test_tabs { BrowserTab, css }
-import ./playing { open_saved }
+import test_tabs { BrowserTab, css, wait }
+import ./playing { open_saved, read_things, saved_key }
 import ./rules/household { Resident }
 
 with test_tabs
@@ -22,4 +22,62 @@ test "notes that name every thing, quirk and resident still open" {
   expect Resident.all.all(it => tab.is_checked("Believe {it.label}"))
   tab.click("Next case")
   expect tab.has_text(css(".verdict h2"), "Gran.")
+}
+
+fn three_notebooks(open: Int, second_thing: Str) -> Text {
+  `{"open":`
+    + "{open}"
+    + `,"notebooks":[`
+    + `[1,{"things":["dial"],"quirks":[],"believed":[],"accused":"dad"}],`
+    + `[2,{"things":["`
+    + second_thing
+    + `"],"quirks":[],"believed":[],"accused":null}],`
+    + `[3,{"things":["dial"],"quirks":[],"believed":[],"accused":null}]]}`
+}
+
+fn notices(tab: BrowserTab) -> List<Text> { tab.texts(css(".toast")) }
+
+// What she has read in the next case.
+fn read_in_next(tab: BrowserTab) -> List<Text> {
+  tab.click("Next case")
+  tab.texts(css(".reading b"))
+}
+
+test "a misspelled thing costs only its own case's notes, and the page says so until she saves" {
+  set_time_limit(2m)
+  tab = open_saved(three_notebooks(1, "dail"))
+  expect tab.is_visible("Yes, it was Dad.")
+  tab.reload()
+  wait(1m)
+  expect notices(tab) == ["Your notes on case 2 couldn't be read, so it starts afresh."]
+  expect read_in_next(tab) == [] and read_in_next(tab) == ["Thermostat dial"]
+
+  tab.click("Previous case")
+  read_things(tab, [:dial])
+  tab.reload()
+  expect notices(tab) == [] and tab.texts(css(".reading b")) == ["Thermostat dial"]
+  expect read_in_next(tab) == ["Thermostat dial"]
+  for _ in 0..2 { tab.click("Previous case") }
+  expect tab.is_visible("Yes, it was Dad.")
+  expect tab.stored(:local, "{saved_key}.unread") == three_notebooks(1, "dail")
+}
+
+test "a bad number for the open case opens case 1, and costs no notes" {
+  set_time_limit(2m)
+  tab = open_saved(three_notebooks(5000, "dial"))
+  expect tab.is_visible("Yes, it was Dad.") and notices(tab) == []
+  expect read_in_next(tab) == ["Thermostat dial"] and read_in_next(tab) == ["Thermostat dial"]
+  expect tab.stored(:local, "{saved_key}.unread") == three_notebooks(5000, "dial")
+}
+
+test "if nothing can be read, she starts afresh and is told, as she isn't on a first visit" {
+  set_time_limit(2m)
+  tab = open_saved("not notes")
+  expect tab.texts(css(".case-name b")) == ["Case 1"] and tab.count(css(".reading")) == 0
+  expect notices(tab) == ["Your saved notes couldn't be read, so every case starts afresh."]
+  tab.click("Believe Pip")
+  tab.reload()
+  expect notices(tab) == [] and tab.stored(:local, "{saved_key}.unread") == "not notes"
+
+  expect notices(open_saved(none)) == []
 }
