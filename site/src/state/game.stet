@@ -1,14 +1,16 @@
 // The case that's open, and the player's notes on it, which are kept in the browser.
-import json { Json }
 import storage
 import ../heat/heat { Heat }
 import ../play/notebook { Entry, Notebook }
+import ../play/progress { Progress, salvage }
 import ../rules/invent { CaseNumber, invent_case }
 
-data Progress { open: CaseNumber = 1, notebooks: Map<Int, Notebook> = Map() }
-Progress is Json
+const saved_key = "house-in-heat"
 
-live progress = storage.slot("house-in-heat", Progress {})
+// What's salvaged stands in for a damaged text. At her next save it takes that text's place, and
+// the slot keeps the text aside.
+pub var salvaged = if Storage.get(:local, saved_key) is some(text) { salvage(text) } else { none }
+live progress = storage.slot(saved_key, @salvaged?.progress else Progress {})
 
 pub live number = @progress.value.open
 pub live case = invent_case(@number)

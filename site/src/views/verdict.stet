@@ -29,7 +29,9 @@ pub view Verdict(accused: Resident) {
       if CaseNumber.of(game.number + 1) is some(next) {
         <button class="primary" on.click={game.open_case(next)}>"Take case {next}"</button>
       }
-      <button class="ghost start-over" on.click={await ask_to_start_over()}>"Start this one over"</button>
+      <button class="ghost start-over" on.click={await ask_to_start_over()}>
+        "Start this one over"
+      </button>
     </div>
   </section>
   <section aria-labelledby="truth">

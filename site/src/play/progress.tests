@@ -1,0 +1,76 @@
+import ./notebook { Entry }
+
+// What can happen to one case's notes.
+table Damage | spoiled: Str {
+  thing      | `{"things":["dail"]}`
+  quirk      | `{"quirks":["flu"]}`
+  resident   | `{"accused":"mum"}`
+  twice      | `{"things":["dial","dial"]}`
+  two_fields | `{"accused":"dad","accused":"pip"}`
+  no_list    | `{"believed":7}`
+  half_pair  | `{"things":["\ud800"]}`
+  list       | `[]`
+  text       | `"notes"`
+  null       | `null`
+}
+
+table BadOpen | text: Str {
+  zero        | `0`
+  too_high    | `1000`
+  huge        | `99999999999999999999999`
+  fraction    | `1.5`
+  quoted      | `"2"`
+  null        | `null`
+  twice       | `2,"open":3`
+}
+
+type Open = sound(CaseNumber) | bad(BadOpen)
+type Notes = sound(List<Entry>) | damaged(Damage)
+
+fn saved_text(open: Str, entries: [Text]) -> Text {
+  `{"open":` + open + `,"notebooks":[` + entries.join(",") + "]}"
+}
+
+test "whatever else is damaged, each sound notebook is kept, and just the others are named" (
+  open: Open,
+  cases: Map<CaseNumber, Notes>,
+) {
+  var expected = Salvage {}, entries = List<Text>()
+  for number, notes in cases {
+    match notes {
+      :sound(written) => {
+        var notebook = Notebook()
+        for entry in written { notebook.write(entry) }
+        entries.push("[{number},{json.encode(notebook)}]")
+        expected.progress.notebooks[number] = notebook
+      }
+      :damaged(damage) => {
+        entries.push("[{number},{damage.spoiled}]")
+        expected.lost.push(number)
+      }
+    }
+  }
+
+  expected.lost.sort()
+  match open {
+    :bad(bad) => expect salvage(saved_text(bad.text, entries)) == expected
+    :sound(number) => {
+      expected.progress.open = number
+      found = salvage(saved_text("{number}", entries))
+      expect found == if expected.lost.is_empty() { none } else { some(expected) }
+    }
+  }
+}
+
+test "notes that belong to no case, or to one that has some, are lost without harming the rest" {
+  stray = each(`["two",{}]`, `[]`, `7`, `null`, `[5000,7]`, `[3,{}]`, `[3,7]`)
+  found = salvage(saved_text("3", [`[3,{"accused":"dad"}]`, stray])) else panic("it's damaged")
+  expect found.progress.open == 3 and found.progress.notebooks.keys() == [3]
+  expect found.progress.notebooks.get(3)?.accused == :dad
+  expect found.lost == [] and found.has_lost_others
+}
+
+test "a text with no list of notebooks to read gives a fresh start, and owns up to the loss" {
+  text = each("", "not notes", "null", "[]", `{"notebooks":7}`, `{"open":2,"notebooks":[[1,{"thi`)
+  expect salvage(text) == Salvage { has_lost_others: true }
+}
