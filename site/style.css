@@ -34,6 +34,9 @@ html, body { background: var(--night); color: var(--ink); }
 .confirm-buttons button { max-width: calc(50% - 4px); height: auto; white-space: normal; }
 .confirm-buttons .danger { order: -1; margin-right: auto; }
 
+/* The notice of lost notes may name hundreds of cases. */
+.toast { max-height: 40dvh; overflow-y: auto; align-items: start; }
+
 /* Both screens have a picture on the left, and a notebook on the right. */
 .spread {
   display: grid;

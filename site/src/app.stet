@@ -1,4 +1,5 @@
 import widgets/dialog
+import widgets/toasts
 import ./state/game
 import ./state/inspection
 import ./state/walk
@@ -21,6 +22,10 @@ fn press(event: KeyEvent) {
 }
 
 view Page() {
+  task own_up {
+    if game.salvaged?.notice() is some(notice) { toasts.show(notice, kind: :warning, duration: 0s) }
+  }
+
   <main class="page dark" on.keydown={press(event)} on.keyup={walk.release(event)}>
     <header>
       <h1>"The House in " <span>"Heat"</span></h1>
@@ -36,5 +41,6 @@ view Page() {
       <Investigation key={game.number}/>
     }
     <dialog.ConfirmDialog/>
+    <toasts.ToastList/>
   </main>
 }

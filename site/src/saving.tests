@@ -1,5 +1,5 @@
 // Opening the notes that were saved before.
-import test_tabs { BrowserTab, css, wait }
+import test_tabs { BrowserTab, css, open_tab, wait }
 import ./playing { open_saved, read_things, saved_key }
 import ./rules/household { Resident }
 
@@ -35,7 +35,9 @@ fn three_notebooks(open: Int, second_thing: Str) -> Text {
     + `[3,{"things":["dial"],"quirks":[],"believed":[],"accused":null}]]}`
 }
 
-fn notices(tab: BrowserTab) -> List<Text> { tab.texts(css(".toast")) }
+fn notices(tab: BrowserTab) -> List<Text> {
+  tab.texts(css(".toast")).map(it => it.replace(" ×", ""))
+}
 
 // What she has read in the next case.
 fn read_in_next(tab: BrowserTab) -> List<Text> {
@@ -80,4 +82,38 @@ test "if nothing can be read, she starts afresh and is told, as she isn't on a f
   expect notices(tab) == [] and tab.stored(:local, "{saved_key}.unread") == "not notes"
 
   expect notices(open_saved(none)) == []
+}
+
+test "two tabs that open the same damaged text keep each other's new notes" {
+  set_time_limit(2m)
+  (first, second) = (open_saved(three_notebooks(2, "dail")), open_tab("/"))
+  first.click("Believe Gran")
+  second.click("Believe Pip")
+  expect first.is_checked("Believe Pip") and second.is_checked("Believe Gran")
+  expect read_in_next(second) == ["Thermostat dial"]
+}
+
+test "a save that fails leaves the damaged text, and the next keeps what was salvaged" {
+  set_time_limit(2m)
+  tab = open_saved(three_notebooks(2, "dail"))
+  tab.set_storage_full(true)
+  tab.click("Believe Gran")
+  expect tab.stored(:local, saved_key) == three_notebooks(2, "dail")
+  tab.set_storage_full(false)
+  tab.click("Believe Pip")
+  tab.reload()
+  expect tab.is_checked("Believe Pip") and read_in_next(tab) == ["Thermostat dial"]
+  expect tab.stored(:local, "{saved_key}.unread") == three_notebooks(2, "dail")
+}
+
+test "a notice that names all 999 cases can be read and dismissed on a phone" {
+  set_time_limit(2m)
+  tab = open_saved(`{"notebooks":[` + List.filled_by(999, i => "[{i + 1},7]").join(",") + "]}")
+  tab.resize(320, 568)
+  expect tab.has_text(css(".toast"), "cases 1, 2, 3, ") and tab.has_text(css(".toast"), "and 999 ")
+  box = tab.bounding_box(css(".toast"))
+  expect box.y >= 0.0 and box.y + box.height <= 568.0
+  tab.click("Dismiss")
+  wait(1s)
+  expect notices(tab) == []
 }

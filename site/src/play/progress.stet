@@ -1,6 +1,6 @@
 // All that's saved, and what can be rescued from it when it's damaged.
-import json { Json }
-import ../rules/invent { CaseNumber }
+import json { Json, RawJson }
+import ../rules/invent { CaseNumber, last_case }
 import ./notebook { Notebook }
 
 pub data Progress { open: CaseNumber = 1, notebooks: Map<Int, Notebook> = Map() }
@@ -14,8 +14,49 @@ pub data Salvage {
   has_lost_others: Bool = false,
 }
 
+// The two halves of a Progress, which are read apart so that neither can spoil the other.
+data OpenCase is Json { open: CaseNumber }
+data Entries is Json { notebooks: List<RawJson> = [] }
+
 // Returns none if the text is sound.
 pub fn salvage(text: Str) -> Salvage? {
   if json.try_decode<Progress>(text) is not none { return none }
-  Salvage {}
+  entries = json.try_decode<Entries>(text) else return Salvage { has_lost_others: true }
+  var progress = Progress { open: json.try_decode<OpenCase>(text)?.open else 1 }
+  var dropped = List<Int?>()
+  for entry in entries.notebooks {
+    if json.try_decode<(Int, Notebook)>(entry.text()) is some((number, notebook))
+        and not progress.notebooks.has(number) {
+      progress.notebooks[number] = notebook
+    } else {
+      dropped.push(case_named_by(entry))
+    }
+  }
+
+  lost = List
+    .filled_by(last_case, i => i + 1)
+    .filter(it => dropped.has(it) and not progress.notebooks.has(it))
+  Salvage { progress, lost, has_lost_others: dropped.size > lost.size }
+}
+
+fn case_named_by(entry: RawJson) -> Int? {
+  parts = try json.try_decode<List<RawJson>>(entry.text())
+  json.try_decode<Int>((try parts.first()).text())
+}
+
+// What she's told, if any notes were lost.
+pub fn Salvage.notice(self) -> Text? {
+  others = if @has_lost_others { " Some other notes couldn't be read either." } else { "" }
+  match @lost {
+    [] if not @has_lost_others => none
+    [] if @progress.notebooks.is_empty() =>
+      "Your saved notes couldn't be read, so every case starts afresh."
+    [] => "Some of your saved notes couldn't be read."
+    [only] => "Your notes on case {only} couldn't be read, so it starts afresh.{others}"
+    else => {
+      last = @lost.size - 1
+      cases = "{@lost[..last].map(it => "{it}").join(", ")} and {@lost[last]}"
+      "Your notes on cases {cases} couldn't be read, so they start afresh.{others}"
+    }
+  }
 }

@@ -74,3 +74,15 @@ test "a text with no list of notebooks to read gives a fresh start, and owns up 
   text = each("", "not notes", "null", "[]", `{"notebooks":7}`, `{"open":2,"notebooks":[[1,{"thi`)
   expect salvage(text) == Salvage { has_lost_others: true }
 }
+
+fn notice_for(entries: [Text]) -> Text? { salvage(saved_text("0", entries))?.notice() }
+
+test "the notice names every case that starts afresh, and comes only if notes were lost" {
+  expect notice_for([`[1,{}]`]) is none
+  expect notice_for([`[9,7]`, `[1,{}]`, `[2,7]`, `[40]`])
+    == "Your notes on cases 2, 9 and 40 couldn't be read, so they start afresh."
+  expect notice_for([`[1,{}]`, `7`]) == "Some of your saved notes couldn't be read."
+  expect notice_for([`[2,7]`, `7`])
+    == "Your notes on case 2 couldn't be read, so it starts afresh."
+      + " Some other notes couldn't be read either."
+}
