@@ -1,13 +1,11 @@
 // Getting about the house.
 import test_tabs { BoundingBox, BrowserTab, css, wait }
-import ./playing { accuse, click_place, open_house, pixel_of, thermal_view }
+import ./playing { accuse, click_place, open_house, pixel_of, position_of, thermal_view }
 import ./rules/space { point }
 
 with test_tabs
 
 fn room_of(tab: BrowserTab) -> List<Text> { tab.texts(css(".plan [aria-current]")) }
-
-fn position_of(tab: BrowserTab) -> Text? { tab.attribute(css(".you"), "style") }
 
 test "the plan sends her to a room" {
   set_time_limit(2m)

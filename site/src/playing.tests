@@ -25,6 +25,9 @@ pub fn open_saved(text: Str?, is_animated: Bool = false) -> BrowserTab {
   tab
 }
 
+// Where she stands and which way she faces, as the plan shows it.
+pub fn position_of(tab: BrowserTab) -> Text? { tab.attribute(css(".you"), "style") }
+
 pub fn read_things(tab: BrowserTab, things: [Thing]) {
   for thing in things {
     tab.click("Go to the {thing.room.label}")
