@@ -1,6 +1,7 @@
 // Two fingers on the picture, which do nothing.
 import test_tabs { BrowserTab, css, open_blank_tab, wait }
-import ./playing { position_of, thermal_view }
+import ./playing { open_house, pixel_of, position_of, saved_key, thermal_view }
+import ./rules/space { point }
 
 with test_tabs
 
@@ -30,4 +31,128 @@ test "a pinch with the second finger still doesn't walk her, though a tap there 
   tab.finger_down(css(thermal_view), 120.0, 195.0)
   tab.finger_up()
   expect position_of(tab) != start
+}
+
+// Each of these does something when it's tapped. On a tablet, the plan lies over the picture.
+type Spot = floor | quirk | ring | plan
+
+const scene = ".scene"
+
+fn place_of(tab: BrowserTab, spot: Spot) -> (F64, F64) {
+  match spot {
+    :floor => pixel_of(tab, :hall, point(605, 485))
+    :quirk => pixel_of(tab, :hall, point(520, 525))
+    :ring => middle_of(tab, "Read the thermostat dial")
+    :plan => middle_of(tab, "Go to the kitchen")
+  }
+}
+
+fn middle_of(tab: BrowserTab, target: Str) -> (F64, F64) {
+  (box, frame) = (tab.bounding_box(target), tab.bounding_box(css(scene)))
+  (box.x + box.width / 2.0 - frame.x, box.y + box.height / 2.0 - frame.y)
+}
+
+// The ring shows her tilt, and any scroll or zoom of the page.
+fn state_of(tab: BrowserTab) -> Text {
+  if not tab.is_visible("Read the thermostat dial") { return "she can't see the dial" }
+  ring = tab.bounding_box("Read the thermostat dial")
+  "{position_of(tab) else ""} {ring.x} {ring.y} {tab.stored(:local, saved_key) else ""}"
+}
+
+// What can follow once fingers 1 and 2 are down. A finger that lands goes on the second's spot.
+type Step = slide(Int) | lift(Int) | land(Int)
+
+const endings: List<List<Step>> = [
+  [:lift(1), :lift(2)],
+  [:lift(2), :lift(1)],
+  [:slide(1), :lift(1), :lift(2)],
+  [:slide(2), :lift(2), :lift(1)],
+  [:lift(1), :slide(2), :lift(2)],
+  [:lift(2), :slide(1), :lift(1)],
+  [:lift(2), :land(2), :lift(1), :lift(2)],
+  [:land(3), :lift(3), :lift(2), :lift(1)],
+]
+
+test "wherever two fingers land, and whatever they do next, nothing happens until all have lifted" {
+  set_time_limit(6m)
+  first = each(Spot.floor, :quirk, :ring, :plan)
+  tab = open_by_touch(800, 1000)
+  start = state_of(tab)
+  (first_x, first_y) = place_of(tab, first)
+  for second in Spot.all {
+    (x, y) = place_of(tab, second)
+    for ending in endings {
+      tab.finger_down(css(scene), first_x - 3.0, first_y, finger: 1)
+      tab.finger_down(css(scene), x + 3.0, y, finger: 2)
+      for step in ending {
+        match step {
+          :slide(finger) => tab.finger_move(css(scene), 650.0, 120.0, finger: finger)
+          :lift(finger) => tab.finger_up(finger: finger)
+          :land(finger) => tab.finger_down(css(scene), x, y + 3.0, finger: finger)
+        }
+      }
+
+      expect (second, ending, state_of(tab)) == (second, ending, start)
+    }
+  }
+
+  tab.finger_down(css(scene), first_x, first_y)
+  tab.finger_up()
+  expect state_of(tab) != start
+}
+
+fn put_two_fingers_down(tab: BrowserTab) {
+  tab.finger_down(css(thermal_view), 600.0, 100.0, finger: 1)
+  tab.finger_down(css(thermal_view), 700.0, 100.0, finger: 2)
+}
+
+test "during a pinch, the keys and the mouse do nothing either, and an interruption ends it" {
+  set_time_limit(2m)
+  tab = open_house()
+  start = state_of(tab)
+  (x, y) = place_of(tab, :quirk)
+  put_two_fingers_down(tab)
+  tab.point_at(css(thermal_view), x, y)
+  tab.press("e")
+  tab.press_in("Read the thermostat dial", "enter")
+  tab.press_in("Go to the kitchen", "enter")
+  tab.key_down("w")
+  wait(500ms)
+  tab.key_up("w")
+  expect state_of(tab) == start
+
+  tab.cancel_touch()
+  tab.tap("Read the thermostat dial")
+  expect tab.count(css(".reading")) == 1
+}
+
+test "a walk that she had begun waits for a pinch to end" {
+  set_time_limit(2m)
+  tab = open_house(is_animated: true)
+  tab.click("Go to the study")
+  put_two_fingers_down(tab)
+  start = position_of(tab)
+  wait(1s)
+  expect position_of(tab) == start
+  for finger in [1, 2] { tab.finger_up(finger: finger) }
+  wait(500ms)
+  expect position_of(tab) != start
+}
+
+test "a finger whose ring or picture goes from under it doesn't count once it has lifted" {
+  set_time_limit(2m)
+  tab = open_house()
+  tab.finger_down("Read the thermostat dial", 29.0, 29.0)
+  tab.press_in("Go to the kitchen", "enter")
+  tab.finger_move(css(scene), 1000.0, 700.0)
+  tab.finger_up()
+  tab.finger_down("Read the fridge door", 29.0, 29.0, finger: 2)
+  tab.finger_up(finger: 2)
+  expect tab.count(css(".reading")) == 1
+
+  put_two_fingers_down(tab)
+  tab.press_in("Next case", "enter")
+  for finger in [1, 2] { tab.finger_up(finger: finger) }
+  tab.tap("Read the thermostat dial")
+  expect tab.count(css(".reading")) == 1
 }
