@@ -3,6 +3,7 @@ import ../picture/camera { Camera }
 import ../play/sight { close_up, sighting_at }
 import ../rules/sources { Quirk }
 import ../rules/things { Thing }
+import ./fingers
 import ./game
 import ./walk
 
@@ -29,6 +30,7 @@ pub fn forget() {
 }
 
 pub fn read_thing(thing: Thing) {
+  if fingers.is_pinching { return }
   game.write(:thing(thing))
   @latest = Finding { topic: :thing(thing), camera: close_up(thing) }
 }
@@ -44,6 +46,7 @@ fn log_quirk(quirk: Quirk) {
 
 // Acts on whatever is in the crosshair.
 pub fn pick() {
+  if fingers.is_pinching { return }
   seen = @sighting else return
   match seen.subject {
     :thing(thing) => read_thing(thing)

@@ -2,6 +2,7 @@
 import ../play/walker { Steering, Walker }
 import ../rules/rooms { Room }
 import ../rules/space { Point }
+import ./fingers
 
 pub var walker = Walker()
 pub live camera = @walker.camera()
@@ -45,7 +46,10 @@ pub fn press(event: KeyEvent) {
 
 pub fn release(event: KeyEvent) { @held.swap_remove(event.code) }
 
-pub fn release_all() { @held = Set<Text>() }
+pub fn release_all() {
+  @held = Set<Text>()
+  fingers.lift_all()
+}
 
 // A key that's let go in another window is never reported.
 task release_on_leaving {
@@ -56,7 +60,7 @@ task release_on_leaving {
 }
 
 task move {
-  run while not @held.is_empty() or @walker.is_on_errand()
+  run while not fingers.is_pinching and (not @held.is_empty() or @walker.is_on_errand())
 
   var last_frame = await Window.next_frame()
   loop {
@@ -69,9 +73,12 @@ task move {
   }
 }
 
-pub fn look(turn: F64, tilt: F64) { @walker.look(turn, tilt) }
+pub fn look(turn: F64, tilt: F64) {
+  if not fingers.is_pinching { @walker.look(turn, tilt) }
+}
 
 pub fn go_to_room(room: Room) {
+  if fingers.is_pinching { return }
   @walker.go_to_room(room)
   skip_if_asked()
 }

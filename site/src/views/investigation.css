@@ -1,4 +1,4 @@
-.scene { position: relative; }
+.scene { position: relative; touch-action: none; }
 
 .advice {
   position: absolute;
@@ -27,7 +27,7 @@
 }
 
 @media (width < 760px) {
-  .scene { display: grid; gap: 8px; }
+  .scene { display: grid; gap: 8px; touch-action: auto; }
   .advice { position: static; width: auto; max-width: none; min-height: 3em; padding: 0; translate: none; }
   .plan-holder { position: static; justify-self: center; width: 200px; }
 }

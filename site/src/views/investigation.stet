@@ -1,5 +1,6 @@
 // The screen on which a case is worked out.
 import ../play/words { advice }
+import ../state/fingers
 import ../state/game
 import ../state/inspection
 import ../state/replay
@@ -20,7 +21,15 @@ pub view Investigation() {
 
   <div class="spread">
     <div class="stage">
-      <div class="scene">
+      // Fingers are counted here, since one may land on a ring or the plan. If its ring goes out
+      // of view, it may leave and be lifted elsewhere.
+      <div
+        class="scene"
+        on.pointerdown={fingers.land(event)}
+        on.pointerup={fingers.lift(event)}
+        on.pointercancel={fingers.lift(event)}
+        on.pointerleave={fingers.lift(event)}
+      >
         <p class="advice" role="status">{advice(game.readings)}</p>
         <Viewfinder/>
         <div class="plan-holder"><Plan/></div>

@@ -4,6 +4,7 @@
   overflow: hidden;
   border-radius: 10px;
   background: #0f1b7a;
+  touch-action: none;
   user-select: none;
 }
 
@@ -11,6 +12,5 @@ canvas {
   display: block;
   width: 100%;
   height: 100%;
-  touch-action: none;
   cursor: none;
 }
