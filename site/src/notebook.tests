@@ -186,3 +186,21 @@ test "another case has its own picture, and starts in the hall with no finding" 
   wait(300ms)
   expect tab.color_at(css(thermal_view), x, y).r > 240
 }
+
+fn remarks(tab: BrowserTab) -> List<Text> { tab.texts(css(".reading .when")) }
+
+// In case 5, the cat left the sofa 3:38 ago, beside the gap in the floorboards.
+test "a skewed date says so even if it's the cat's, and a row has each look just when it applies" {
+  set_time_limit(2m)
+  tab = open_house(case_number: 5)
+  read_things(tab, [:sofa, :armchair])
+  expect remarks(tab) == ["4:26–4:11 ago the cat skewed", "3:34–3:21 ago skewed"]
+  expect tab.texts(css(".is-doubtful b")) == ["Sofa", "Armchair"]
+  expect tab.texts(css(".is-cat b")) == ["Sofa"]
+
+  click_place(tab, :sitting_room, point(425, 692))
+  expect tab.texts(css(".quirk.is-logged")) == ["Gap in the floorboards"]
+  expect remarks(tab) == ["3:45–3:31 ago the cat", "3:34–3:21 ago skewed"]
+  expect tab.texts(css(".is-doubtful b")) == ["Armchair"]
+  expect tab.texts(css(".is-cat b")) == ["Sofa"]
+}
