@@ -1,8 +1,9 @@
 // How times, temperatures and alibis are put into words.
 import ../rules/cooling { Period, degree }
-import ../rules/evening { Alibi }
-import ../rules/evidence { Reading }
-import ../rules/things { Pastime }
+import ../rules/evening { Alibi, Evening }
+import ../rules/evidence { Reading, a_sure_reading_has_the_true_age, reading_of }
+import ../rules/sources { Quirk }
+import ../rules/things { Pastime, Thing }
 
 pub fn clock(seconds: Int) -> Text { "{seconds / 60}:{(seconds % 60).zero_pad(2)}" }
 
@@ -40,6 +41,29 @@ pub fn date_of(reading: Reading) -> Text {
     :smudge => "too faint to date"
     else => "can't be dated yet"
   }
+}
+
+pub table Remark | label: Str {
+  cat            | "the cat"
+  skewed         | "skewed"
+}
+
+// What the timeline says below a reading's date.
+pub fn remarks_on(reading: Reading) -> List<Remark> {
+  claim result.has(:cat) == (reading.print == :feline)
+  claim if reading.skew == 0 { not result.has(:skewed) }
+
+  if reading.print == :feline { return [:cat] }
+  if reading.is_doubtful() and reading.print == :human { [:skewed] } else { [] }
+}
+
+pub proof fn a_date_is_true_or_says_skewed(evening: Evening, thing: Thing, logged: [Quirk]) {
+  spec reading = reading_of(evening, thing, logged)
+  claim if reading.period is some(period) and not remarks_on(reading).has(:skewed) {
+    evening.touch_on(thing) is some(touch) and period.has(touch.age)
+  }
+
+  a_sure_reading_has_the_true_age(evening, thing, logged)
 }
 
 // The long form, for a reading's own card.

@@ -1,6 +1,6 @@
 // The player's readings, each drawn as the stretch of time in which its thing was let go.
 import icons { Icon }
-import ../play/words { capitalized, date_of }
+import ../play/words { capitalized, date_of, remarks_on }
 import ../rules/cooling { Period, story_length }
 import ../rules/evidence { Reading }
 import ../state/game
@@ -43,10 +43,11 @@ view Row(reading: Reading, bang: Period?) {
     </div>
     <div class="when">
       <span>{date_of(reading)}</span>
-      if reading.print == :feline {
-        <small><Icon name={icons.cat}/>" the cat"</small>
-      } else if is_doubtful {
-        <small>"skewed"</small>
+      for remark in remarks_on(reading) {
+        <small>
+          if remark == :cat { <Icon name={icons.cat}/> }
+          " {remark.label}"
+        </small>
       }
     </div>
   </li>
