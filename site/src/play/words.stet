@@ -53,8 +53,10 @@ pub fn remarks_on(reading: Reading) -> List<Remark> {
   claim result.has(:cat) == (reading.print == :feline)
   claim if reading.skew == 0 { not result.has(:skewed) }
 
-  if reading.print == :feline { return [:cat] }
-  if reading.is_doubtful() and reading.print == :human { [:skewed] } else { [] }
+  var remarks = List<Remark>()
+  if reading.print == :feline { remarks.push(:cat) }
+  if reading.is_doubtful() and reading.print is :human | :feline { remarks.push(:skewed) }
+  remarks
 }
 
 pub proof fn a_date_is_true_or_says_skewed(evening: Evening, thing: Thing, logged: [Quirk]) {

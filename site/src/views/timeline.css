@@ -11,6 +11,7 @@ ol { margin: 0; padding: 0; list-style: none; }
 .what b { font-weight: 600; }
 small { color: var(--ink-soft); font-size: 0.68rem; }
 .when { font-size: 0.74rem; font-variant-numeric: tabular-nums; text-align: right; }
+.remarks { display: flex; flex-wrap: wrap; gap: 0 4px; justify-content: end; }
 
 /* There's a line for each minute. */
 .track {
@@ -22,8 +23,11 @@ small { color: var(--ink-soft); font-size: 0.68rem; }
 .track i { position: absolute; min-width: 4px; transition: left 0.7s, right 0.7s; }
 .bang { top: 0; bottom: 0; background: #ffffff38; }
 .bar { top: 27%; bottom: 27%; border-radius: 2px; background: var(--warm); }
-.is-cat .bar { background: var(--ink-soft); }
 
+/* Blue and dashed means skewed, and green means the cat. A row may be both. */
 .is-doubtful .bar { background: none; outline: 1.5px dashed var(--cold); }
-.is-doubtful .when { color: var(--cold); }
-.is-doubtful .when small { color: inherit; }
+.is-doubtful .when, .skewed { color: var(--cold); }
+
+.is-cat { --cat: #7fe3a1; }
+.is-cat .bar { background: var(--cat); outline-offset: 1.5px; }
+.cat { color: var(--cat); }

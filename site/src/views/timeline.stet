@@ -28,9 +28,9 @@ pub view Timeline() {
 
 view Row(reading: Reading, bang: Period?) {
   thing = reading.thing
-  is_doubtful = reading.is_doubtful() and reading.print is :human | :feline
+  remarks = remarks_on(reading)
 
-  <li class="reading" class.is-doubtful={is_doubtful} class.is-cat={reading.print == :feline}>
+  <li class="reading" class.is-doubtful={remarks.has(:skewed)} class.is-cat={remarks.has(:cat)}>
     <div class="what">
       <b>{capitalized(thing.label)}</b>
       <small>
@@ -43,12 +43,14 @@ view Row(reading: Reading, bang: Period?) {
     </div>
     <div class="when">
       <span>{date_of(reading)}</span>
-      for remark in remarks_on(reading) {
-        <small>
-          if remark == :cat { <Icon name={icons.cat}/> }
-          " {remark.label}"
-        </small>
-      }
+      <div class="remarks">
+        for remark in remarks {
+          <small class={remark.name}>
+            if remark == :cat { <Icon name={icons.cat}/> }
+            " {remark.label}"
+          </small>
+        }
+      </div>
     </div>
   </li>
 }
