@@ -1,0 +1,34 @@
+// What she needs is in view, and nothing is printed over it.
+import json
+import test_tabs { BoundingBox, BrowserTab, css }
+import ./playing { open_saved, thermal_view }
+import ./rules/things { Thing }
+
+with test_tabs
+
+fn open_with_all_read(number: Int) -> BrowserTab {
+  things = Thing.all.map(it => Text(it.name))
+  open_saved(json.fill(`{"open":?,"notebooks":[[?,{"things":?}]]}`, number, number, things))
+}
+
+fn is_inside(box: BoundingBox, frame: BoundingBox) -> Bool {
+  frame.x <= box.x
+    and box.x + box.width <= frame.x + frame.width
+    and frame.y <= box.y
+    and box.y + box.height <= frame.y + frame.height
+}
+
+fn are_hints_and_picture_in_view(tab: BrowserTab) -> Bool {
+  window = BoundingBox { x: 0.0, y: 0.0, width: 1280.0, height: 800.0 }
+  tab.bounding_boxes(css(".quirk, {thermal_view}")).all(it => is_inside(it, window))
+}
+
+test "with all of case 5 read, its six hints are in view, and things with no print are named" {
+  set_time_limit(2m)
+  tab = open_with_all_read(5)
+  expect tab.count(css(".reading")) == 22 and tab.count(css(".quirk")) == 6
+  expect are_hints_and_picture_in_view(tab)
+  expect tab.texts(css(".reading b"))[15..]
+    == ["Kitchen tap", "Bath tap", "Towel", "Wardrobe door", "Radio", "Bookshelf", "Desk chair"]
+  expect tab.count(css(".reading"), showing: "no print") == 7
+}
