@@ -1,14 +1,14 @@
 // What she needs is in view, and nothing is printed over it.
 import json
 import test_tabs { BoundingBox, BrowserTab, css }
-import ./playing { open_saved, thermal_view }
+import ./playing { open_house, open_saved, saved_key, thermal_view }
 import ./rules/things { Thing }
 
 with test_tabs
 
-fn open_with_all_read(number: Int) -> BrowserTab {
+fn all_read(number: Int) -> Text {
   things = Thing.all.map(it => Text(it.name))
-  open_saved(json.fill(`{"open":?,"notebooks":[[?,{"things":?}]]}`, number, number, things))
+  json.fill(`{"open":?,"notebooks":[[?,{"things":?}]]}`, number, number, things)
 }
 
 fn is_inside(box: BoundingBox, frame: BoundingBox) -> Bool {
@@ -25,10 +25,29 @@ fn are_hints_and_picture_in_view(tab: BrowserTab) -> Bool {
 
 test "with all of case 5 read, its six hints are in view, and things with no print are named" {
   set_time_limit(2m)
-  tab = open_with_all_read(5)
+  tab = open_saved(all_read(5))
   expect tab.count(css(".reading")) == 22 and tab.count(css(".quirk")) == 6
   expect are_hints_and_picture_in_view(tab)
   expect tab.texts(css(".reading b"))[15..]
     == ["Kitchen tap", "Bath tap", "Towel", "Wardrobe door", "Radio", "Bookshelf", "Desk chair"]
   expect tab.count(css(".reading"), showing: "no print") == 7
+}
+
+// These have 3, 4, 5 and 6 quirks. Case 965 also has the most prints that are too faint to date.
+test "reading never moves the hints, and a thing with no print takes less room than a dated one" {
+  set_time_limit(3m)
+  number = each(1, 2, 4, 965)
+  tab = open_house(case_number: number)
+  hints = tab.bounding_boxes(css(".quirk"))
+  tab.store(:local, saved_key, all_read(number))
+  tab.reload()
+  expect tab.bounding_boxes(css(".quirk")) == hints and are_hints_and_picture_in_view(tab)
+
+  for width in [1280, 320] {
+    tab.resize(width, 800)
+    dated = tab.bounding_boxes(css(".reading", showing: " ago"))
+    for bare in tab.bounding_boxes(css(".reading", showing: "no print")) {
+      expect dated.all(it => bare.height < it.height * 0.75)
+    }
+  }
 }
