@@ -37,9 +37,10 @@ pub view Investigation() {
       <LatestFinding/>
     </div>
     <aside class="notebook" aria-label="Notebook">
+      // The hints come first, so that they stay beside the picture as the timeline grows.
+      <Quirks/>
       <Statements/>
       <Timeline/>
-      <Quirks/>
     </aside>
   </div>
 }

@@ -12,6 +12,11 @@ ol { margin: 0; padding: 0; list-style: none; }
 small { color: var(--ink-soft); font-size: 0.68rem; }
 .when { font-size: 0.74rem; font-variant-numeric: tabular-nums; text-align: right; }
 .remarks { display: flex; flex-wrap: wrap; gap: 0 4px; justify-content: end; }
+.remarks:empty { display: none; }
+
+/* With no date to draw, a row has no track, and takes one line. */
+.is-undated { grid-template-columns: 1fr auto; padding-top: 3px; }
+.is-undated :is(.what, .when) { display: flex; flex-wrap: wrap; gap: 0 6px; align-items: baseline; min-height: 0; }
 
 /* There's a line for each minute. */
 .track {

@@ -30,17 +30,19 @@ view Row(reading: Reading, bang: Period?) {
   thing = reading.thing
   remarks = remarks_on(reading)
 
-  <li class="reading" class.is-doubtful={remarks.has(:skewed)} class.is-cat={remarks.has(:cat)}>
+  <li class="reading" class.is-undated={reading.period is none} class.is-doubtful={remarks.has(:skewed)} class.is-cat={remarks.has(:cat)}>
     <div class="what">
       <b>{capitalized(thing.label)}</b>
       <small>
         if thing == :dial { "the bang" } else { "{thing.room.label} · {thing.pastime.label}" }
       </small>
     </div>
-    <div class="track">
-      if bang is some(period) { <Stretch period={period} class="bang"/> }
-      if reading.period is some(period) { <Stretch period={period} class="bar"/> }
-    </div>
+    if reading.period is some(date) {
+      <div class="track">
+        if bang is some(period) { <Stretch period={period} class="bang"/> }
+        <Stretch period={date} class="bar"/>
+      </div>
+    }
     <div class="when">
       <span>{date_of(reading)}</span>
       <div class="remarks">
