@@ -51,3 +51,12 @@ test "reading never moves the hints, and a thing with no print takes less room t
     }
   }
 }
+
+test "on arriving in case 5's sitting room, the meter's figure is clear of the sofa's label" {
+  set_time_limit(2m)
+  tab = open_saved(all_read(5))
+  tab.click("Go to the sitting room")
+  expect tab.texts(css(".meter b")) == ["17.1°"]
+  label = tab.bounding_box(css(".ring span", showing: "sofa"))
+  expect not tab.bounding_box(css(".meter b")).overlaps(label)
+}

@@ -1,0 +1,71 @@
+#!/usr/bin/env python3
+"""Checks that the meter's and the scale's figures can be read, whatever is behind them.
+
+A page test can't see the window's pixels, so this takes screenshots of case 5. A figure is legible
+if it's light, and the whole edge of its box is one dark color, which nothing shows through or crosses.
+"""
+import re, struct, subprocess, sys, zlib
+
+# Each view is a name, and the steps that lead to it from the one before.
+VIEWS = [
+    ("kitchen", 'tab.click("Go to the kitchen")'),
+]
+
+OPEN = """tab = open_blank_tab(); tab.set_frame_rate(4); tab.set_reduced_motion(true);
+tab.store(:local, "house-in-heat", `{"open":5}`); tab.visit("/"); var boxes = List<Text>();"""
+
+LOOK = """STEPS; wait(500ms); tab.screenshot("figures-NAME");
+for box in tab.bounding_boxes(css(".meter b, .scale text")) {
+boxes.push("<NAME {box.x.to_fixed(1)} {box.y.to_fixed(1)} {box.width.to_fixed(1)} {box.height.to_fixed(1)}>") };"""
+
+
+def read_png(path):
+    """Returns a function that gives the color at a pixel."""
+    data = open(path, "rb").read()
+    width, height, _, kind = struct.unpack(">IIBB", data[16:26])
+    packed, at = b"", 8
+    while at < len(data):
+        size, name = struct.unpack(">I4s", data[at:at + 8])
+        if name == b"IDAT":
+            packed += data[at + 8:at + 8 + size]
+        at += size + 12
+
+    step = {2: 3, 6: 4}[kind]
+    raw, stride = zlib.decompress(packed), width * step + 1
+    rows = [bytearray(step + width * step)]
+    for y in range(height):
+        method, above = raw[y * stride], rows[-1]
+        row = bytearray(step) + raw[y * stride + 1:(y + 1) * stride]
+        for i in range(step, len(row)):
+            a, b, c = row[i - step], above[i], above[i - step]
+            if method == 4:
+                guess = min(a, b, c, key=lambda it: abs(a + b - c - it))
+            else:
+                guess = (0, a, b, (a + b) // 2)[method]
+            row[i] = (row[i] + guess) & 255
+        rows.append(row)
+    return lambda x, y: tuple(rows[y + 1][(x + 1) * step:][:3])
+
+
+def is_legible(color_at, x, y, width, height):
+    across, down = range(round(x) - 1, round(x + width) + 1), range(round(y), round(y + height))
+    edge = {color_at(i, j) for i in across for j in (down[0], down[-1])}
+    edge |= {color_at(i, j) for i in (across[0], across[-1]) for j in down}
+    lightest = max(min(color_at(i, j)) for i in across for j in down)
+    return len(edge) == 1 and max(edge.pop()) < 50 and lightest > 180
+
+
+steps = OPEN + "".join(LOOK.replace("STEPS", how).replace("NAME", name) for name, how in VIEWS)
+printed = subprocess.run(
+    ["stet", "eval", "site/src/app.stet"],
+    input=steps.replace("\n", " ") + ' boxes.join("")', stdout=subprocess.PIPE, text=True, check=True,
+).stdout
+
+failures = []
+for name, _ in VIEWS:
+    boxes = {tuple(map(float, it.split())) for it in re.findall(f"<{name} ([-0-9. ]+)>", printed)}
+    assert len(boxes) == 7, f"{name} should have the meter's figure and the scale's six:\n{printed}"
+    color_at = read_png(f"tmp/screenshots/figures-{name}.png")
+    failures += [f"{name}: can't read the figure at {box}" for box in sorted(boxes) if not is_legible(color_at, *box)]
+
+sys.exit("\n".join(failures) or 0)
