@@ -6,9 +6,14 @@ if it's light, and the whole edge of its box is one dark color, which nothing sh
 """
 import re, struct, subprocess, sys, zlib
 
+ROOMS = ["hall", "bathroom", "bedroom", "study", "kitchen", "sitting room"]
+
+# In the sitting room, these put the meter's figure on each thing that could hide it.
+AIMS = {"advice": (200, 24), "plan": (4, 440), "label": (20, 205), "surface": (815, 490), "top": (5, 1)}
+
 # Each view is a name, and the steps that lead to it from the one before.
-VIEWS = [
-    ("kitchen", 'tab.click("Go to the kitchen")'),
+VIEWS = [(room.replace(" ", "-"), f'tab.click("Go to the {room}")') for room in ROOMS] + [
+    (name, f'tab.point_at(css(".viewfinder canvas"), {x}.0, {y}.0)') for name, (x, y) in AIMS.items()
 ]
 
 OPEN = """tab = open_blank_tab(); tab.set_frame_rate(4); tab.set_reduced_motion(true);
@@ -57,7 +62,7 @@ def is_legible(color_at, x, y, width, height):
 
 steps = OPEN + "".join(LOOK.replace("STEPS", how).replace("NAME", name) for name, how in VIEWS)
 printed = subprocess.run(
-    ["stet", "eval", "site/src/app.stet"],
+    ["stet", "eval", "-v", "site/src/app.stet"],
     input=steps.replace("\n", " ") + ' boxes.join("")', stdout=subprocess.PIPE, text=True, check=True,
 ).stdout
 

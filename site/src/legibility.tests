@@ -2,6 +2,7 @@
 import json
 import test_tabs { BoundingBox, BrowserTab, css }
 import ./playing { open_house, open_saved, saved_key, thermal_view }
+import ./rules/rooms { Room }
 import ./rules/things { Thing }
 
 with test_tabs
@@ -59,4 +60,27 @@ test "on arriving in case 5's sitting room, the meter's figure is clear of the s
   expect tab.texts(css(".meter b")) == ["17.1°"]
   label = tab.bounding_box(css(".ring span", showing: "sofa"))
   expect not tab.bounding_box(css(".meter b")).overlaps(label)
+}
+
+test "on arriving in any room, the meter's figure covers no label" {
+  set_time_limit(2m)
+  tab = open_saved(all_read(5))
+  for room in Room.all {
+    tab.click("Go to the {room.label}")
+    figure = tab.bounding_box(css(".meter p"))
+    expect not tab.bounding_boxes(css(".ring span")).any(it => it.overlaps(figure))
+  }
+}
+
+test "wherever she aims, the picture's edge doesn't cut off the meter's figure" {
+  set_time_limit(2m)
+  tab = open_house()
+  tab.resize(each(1280, 320), 800)
+  picture = tab.bounding_box(css(thermal_view))
+  for across in [0.02, 0.34, 0.67, 0.98] {
+    for y in [2.0, picture.height * 0.6, picture.height - 2.0] {
+      tab.point_at(css(thermal_view), picture.width * across, y)
+      expect is_inside(tab.bounding_box(css(".meter b")), picture)
+    }
+  }
 }
