@@ -24,10 +24,10 @@ for box in tab.bounding_boxes(css(".meter b, .scale text")) {
 boxes.push("<NAME {box.x.to_fixed(1)} {box.y.to_fixed(1)} {box.width.to_fixed(1)} {box.height.to_fixed(1)}>") };"""
 
 
-def read_png(path):
-    """Returns a function that gives the color at a pixel."""
+def read_png(path, right, bottom):
+    """Returns a function that gives the color at a pixel. To save time, it reads only that far."""
     data = open(path, "rb").read()
-    width, height, _, kind = struct.unpack(">IIBB", data[16:26])
+    width, _, _, kind = struct.unpack(">IIBB", data[16:26])
     packed, at = b"", 8
     while at < len(data):
         size, name = struct.unpack(">I4s", data[at:at + 8])
@@ -38,13 +38,14 @@ def read_png(path):
     step = {2: 3, 6: 4}[kind]
     raw, stride = zlib.decompress(packed), width * step + 1
     rows = [bytearray(step + width * step)]
-    for y in range(height):
+    for y in range(bottom):
         method, above = raw[y * stride], rows[-1]
-        row = bytearray(step) + raw[y * stride + 1:(y + 1) * stride]
+        row = bytearray(step) + raw[y * stride + 1:y * stride + 1 + right * step]
         for i in range(step, len(row)):
             a, b, c = row[i - step], above[i], above[i - step]
             if method == 4:
-                guess = min(a, b, c, key=lambda it: abs(a + b - c - it))
+                to_a, to_b, to_c = abs(b - c), abs(a - c), abs(a + b - 2 * c)
+                guess = a if to_a <= to_b and to_a <= to_c else b if to_b <= to_c else c
             else:
                 guess = (0, a, b, (a + b) // 2)[method]
             row[i] = (row[i] + guess) & 255
@@ -70,7 +71,7 @@ failures = []
 for name, _ in VIEWS:
     boxes = {tuple(map(float, it.split())) for it in re.findall(f"<{name} ([-0-9. ]+)>", printed)}
     assert len(boxes) == 7, f"{name} should have the meter's figure and the scale's six:\n{printed}"
-    color_at = read_png(f"tmp/screenshots/figures-{name}.png")
+    color_at = read_png(f"tmp/screenshots/figures-{name}.png", right=850, bottom=580)
     failures += [f"{name}: can't read the figure at {box}" for box in sorted(boxes) if not is_legible(color_at, *box)]
 
 sys.exit("\n".join(failures) or 0)

@@ -77,7 +77,7 @@ test "wherever she aims, the picture's edge doesn't cut off the meter's figure" 
   tab = open_house()
   tab.resize(each(1280, 320), 800)
   picture = tab.bounding_box(css(thermal_view))
-  for across in [0.02, 0.34, 0.67, 0.98] {
+  for across in [0.02, 0.35, 0.65, 0.67, 0.98] {
     for y in [2.0, picture.height * 0.6, picture.height - 2.0] {
       tab.point_at(css(thermal_view), picture.width * across, y)
       expect is_inside(tab.bounding_box(css(".meter b")), picture)

@@ -1,6 +1,6 @@
 // What happens when the player picks something out of the thermal view.
 import ../picture/camera { Camera }
-import ../play/sight { close_up, sighting_at }
+import ../play/sight { close_up, sighting_at, targets_in }
 import ../rules/sources { Quirk }
 import ../rules/things { Thing }
 import ./fingers
@@ -18,6 +18,7 @@ pub var latest: Finding? = none
 const middle = (0.5, 0.5)
 pub var aim = middle
 
+pub live targets = targets_in(walk.camera)
 pub live sighting = sighting_at(walk.camera, @aim.0, @aim.1, game.heat, game.unlogged, game.logged)
 
 pub fn aim_at(place: (F64, F64)) { @aim = place }

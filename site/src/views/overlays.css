@@ -1,5 +1,7 @@
+/* The meter's and the scale's figures have solid backings, and lie above the rings and their labels. */
 .meter {
   position: absolute;
+  z-index: 2;
   width: 22px;
   height: 22px;
   translate: -50% -50%;
@@ -12,19 +14,20 @@
 
 .meter p {
   position: absolute;
-  top: 1px;
+  top: 50%;
   left: 27px;
   display: grid;
   margin: 0;
+  padding: 3px 6px;
+  border-radius: 6px;
+  background: var(--night);
   font-size: 0.75rem;
   line-height: 1.25;
   white-space: nowrap;
 }
 
 .meter.is-leftward p { left: auto; right: 27px; text-align: right; }
-.meter.is-upward p { top: auto; bottom: 1px; }
 .meter b { font: 600 0.9rem var(--font-figures); }
-.meter.is-curious p { padding: 4px 8px; border-radius: 6px; background: #0d0a1ad9; }
 .meter em { color: var(--warm); font-style: normal; font-weight: 600; }
 
 .surface {
@@ -68,13 +71,15 @@
 
 .ring.is-read span::before { content: "✓ "; }
 
-.scale { position: absolute; top: 22%; right: 10px; height: 56%; pointer-events: none; }
-.scale rect { stroke: #ffffff70; }
+.scale { position: absolute; z-index: 1; top: 22%; right: 10px; height: 56%; pointer-events: none; }
+.colors { stroke: #ffffff70; }
+.backing { fill: var(--night); }
 .scale text { fill: #ffffffd0; font: 9px var(--font-figures); text-anchor: end; }
 
 @media (width < 640px) {
   .ring { width: 40px; height: 40px; }
   .ring span, .meter p { font-size: 0.65rem; }
   .meter b { font-size: 0.85rem; }
+  .meter em { width: 4.4rem; white-space: normal; }
   .scale { display: none; }
 }

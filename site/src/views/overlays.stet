@@ -1,10 +1,8 @@
 // What the thermal camera shows on top of its picture.
 import ../picture/ironbow { stops }
-import ../play/sight { targets_in }
 import ../play/words { capitalized, degrees }
 import ../state/game
 import ../state/inspection
-import ../state/walk
 
 fn percent(fraction: F64) -> F64 { (fraction * 100.0).round_to(2) }
 
@@ -13,15 +11,16 @@ pub view Meter() {
   seen = inspection.sighting else return
   (x, y) = inspection.aim
 
+  // The figure keeps inside the picture, and if there's room, off the label of a ring to its right.
+  is_by_a_ring = inspection.targets.any(it => 0.0 < it.x - x < 0.15 and 0.0 < it.y - y < 0.15)
+
   <div
     class="meter"
-    class.is-curious={seen.subject is :quirk(_)}
-    class.is-leftward={x > 0.68}
-    class.is-upward={y > 0.8}
+    class.is-leftward={x > 0.66 or (x > 0.34 and is_by_a_ring)}
     style.left="{percent(x)}%"
     style.top="{percent(y)}%"
   >
-    <p>
+    <p style.translate="0 {-percent(y)}%">
       <b>{degrees(seen.temperature)}</b>
       if seen.subject is :quirk(_) { <em>"That's odd. Click to log it."</em> }
     </p>
@@ -31,7 +30,7 @@ pub view Meter() {
 
 // A button round each thing that's in view.
 pub view Rings() {
-  for target in targets_in(walk.camera) {
+  for target in inspection.targets {
     <button
       class="ring plain"
       class.is-read={game.notebook.has_read(target.thing)}
@@ -56,10 +55,12 @@ pub view Scale() {
         />
       }
     </linearGradient>
-    <rect x="40" y="10" width="8" height="200" rx="4" fill="url(#ironbow)"/>
+    <rect class="colors" x="40" y="10" width="8" height="200" rx="4" fill="url(#ironbow)"/>
     for i, (temperature, _) in stops key i {
       if i % 2 == 0 {
-        <text x="34" y={214 - 200 * i / (stops.size - 1)}>"{temperature.to_fixed(0)}°"</text>
+        level = 210 - 200 * i / (stops.size - 1)
+        <rect class="backing" x="12" y={level - 8} width="26" height="17" rx="4"/>
+        <text x="34" y={level + 4}>"{temperature.to_fixed(0)}°"</text>
       }
     }
   </svg>
