@@ -84,3 +84,16 @@ test "wherever she aims, the picture's edge doesn't cut off the meter's figure" 
     }
   }
 }
+
+fn is_axis_legible(tab: BrowserTab) -> Bool {
+  [start, end] = tab.bounding_boxes(css(".axis span")) else panic("it has two labels")
+  start.x + start.width + 8.0 <= end.x and not tab.overflows_horizontally(css("html, .axis span"))
+}
+
+test "at 320 pixels wide, the axis's labels stand apart, and the page doesn't scroll sideways" {
+  set_time_limit(2m)
+  tab = open_house()
+  tab.resize(320, 640)
+  tab.click("Read the thermostat dial")
+  expect tab.texts(css(".axis span")) == ["10 min ago", "now"] and is_axis_legible(tab)
+}
