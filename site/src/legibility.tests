@@ -97,3 +97,22 @@ test "at 320 pixels wide, the axis's labels stand apart, and the page doesn't sc
   tab.click("Read the thermostat dial")
   expect tab.texts(css(".axis span")) == ["10 min ago", "now"] and is_axis_legible(tab)
 }
+
+test "at any width, nothing on a full timeline is printed over anything else" {
+  set_time_limit(2m)
+  tab = open_saved(all_read(each(5, 965)))
+  for width in [300, 320, 340, 360, 390, 640, 999, 1000, 1280] {
+    tab.resize(width, 800)
+    words = tab.bounding_boxes(css(".axis span, .reading b, .reading small, .when span"))
+    for i, box in words {
+      expect not words[..i].any(it => shrunk(it).overlaps(shrunk(box)))
+    }
+
+    expect is_axis_legible(tab)
+  }
+}
+
+// Lines that only touch don't count as overlapping.
+fn shrunk(box: BoundingBox) -> BoundingBox {
+  BoundingBox { ..box, y: box.y + 0.5, height: box.height - 1.0 }
+}
