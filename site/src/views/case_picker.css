@@ -1,3 +1,3 @@
 nav { display: flex; gap: 4px; align-items: center; }
-p { min-width: 14.5rem; margin: 0; color: var(--ink-soft); font-size: 0.9rem; text-align: center; }
+p { min-width: min(14.5rem, 100vw - 96px); margin: 0; color: var(--ink-soft); font-size: 0.9rem; text-align: center; }
 b { color: var(--ink); }

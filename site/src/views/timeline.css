@@ -1,11 +1,13 @@
 ol { margin: 0; padding: 0; list-style: none; }
 
-.reading, .axis { display: grid; grid-template-columns: 7.6rem 1fr 6.1rem; gap: 0 6px; }
+.reading, .axis { display: grid; grid-template-columns: 7.6rem minmax(0, 1fr) 6.1rem; gap: 0 6px; }
 .reading { margin: 0; font-size: 0.8rem; line-height: 1.15; }
 
 .axis { color: var(--ink-soft); font-size: 0.66rem; }
-.axis span { grid-area: 1 / 2; }
-.axis span + span { text-align: right; }
+
+/* Each label is centered on its end of the track, so the two stay apart when the track is short. */
+.axis span { grid-area: 1 / 2; justify-self: start; translate: -50%; white-space: nowrap; }
+.axis span + span { justify-self: end; translate: 50%; }
 
 .what, .when { display: grid; align-content: center; min-height: 2.1rem; }
 .what b { font-weight: 600; }
