@@ -93,6 +93,16 @@ test "two tabs that open the same damaged text keep each other's new notes" {
   expect read_in_next(second) == ["Thermostat dial"]
 }
 
+test "a page that's open when the text is damaged goes on with the notes that it had" {
+  set_time_limit(2m)
+  tab = open_saved(three_notebooks(2, "dial"))
+  tab.store(:local, saved_key, three_notebooks(2, "dail"))
+  tab.click("Believe Pip")
+  tab.reload()
+  expect notices(tab) == [] and tab.texts(css(".reading b")) == ["Thermostat dial"]
+  expect read_in_next(tab) == ["Thermostat dial"]
+}
+
 test "a save that fails leaves the damaged text, and the next keeps what was salvaged" {
   set_time_limit(2m)
   tab = open_saved(three_notebooks(2, "dail"))

@@ -46,6 +46,7 @@ pub fn press(event: KeyEvent) {
 
 pub fn release(event: KeyEvent) { @held.swap_remove(event.code) }
 
+// Forgets every key and finger that's down, for when their release won't be heard.
 pub fn release_all() {
   @held = Set<Text>()
   fingers.lift_all()

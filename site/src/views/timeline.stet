@@ -30,7 +30,12 @@ view Row(reading: Reading, bang: Period?) {
   thing = reading.thing
   remarks = remarks_on(reading)
 
-  <li class="reading" class.is-undated={reading.period is none} class.is-doubtful={remarks.has(:skewed)} class.is-cat={remarks.has(:cat)}>
+  <li
+    class="reading"
+    class.is-undated={reading.period is none}
+    class.is-doubtful={remarks.has(:skewed)}
+    class.is-cat={remarks.has(:cat)}
+  >
     <div class="what">
       <b>{capitalized(thing.label)}</b>
       <small>
