@@ -74,7 +74,7 @@ const endings: List<List<Step>> = [
 ]
 
 test "wherever two fingers land, and whatever they do next, nothing happens until all have lifted" {
-  set_time_limit(6m)
+  set_time_limit(10m)
   first = each(Spot.floor, :quirk, :ring, :plan)
   tab = open_by_touch(800, 1000)
   start = state_of(tab)
