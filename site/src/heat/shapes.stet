@@ -42,11 +42,7 @@ pub fn touch_shape(touch: Touch) -> List<Stroke> {
 
   if touch.who == :cat { return curled_cat(Sheet { ..sheet, blur: sheet.blur * 2.0 }) }
   if touch.thing.is_seat() { return seated(Sheet { ..sheet, blur: sheet.blur * 3.5 }) }
-  match touch.thing {
-    // A grip is the same size for everyone, or the dial would give the game away.
-    :dial | :door_handle | :kitchen_tap | :bath_tap => grip(Sheet { ..sheet, scale: 1.0 })
-    else => hand(sheet)
-  }
+  if touch.thing.is_gripped() { grip(Sheet { ..sheet, scale: 1.0 }) } else { hand(sheet) }
 }
 
 fn grip(sheet: Sheet) -> List<Stroke> {

@@ -77,7 +77,8 @@ fn bearing_at(thing: Thing) -> F64 {
   (if thing.is_seat() { ahead } else { ahead * -1.0 }).bearing()
 }
 
-pub data Footstep { who: Body, place: Point, bearing: F64, age: Age }
+// Only the first step of a walk has `away_from`, which is the thing that was just let go.
+pub data Footstep { who: Body, place: Point, bearing: F64, age: Age, away_from: Thing? = none }
 
 pub fn footsteps_of(case: Case) -> List<Footstep> {
   tracks_of(case).flat_map(track => track.footsteps())
@@ -103,6 +104,7 @@ pub fn Track.footsteps(self) -> List<Footstep> {
         place: middle + toward(bearing).to_the_right() * side,
         bearing,
         age,
+        away_from: if i == 0 { leg.after.thing } else { none },
       })
     }
   }

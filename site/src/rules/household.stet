@@ -7,6 +7,19 @@ pub table Resident | label: Str | role: Str               | height: Int | denial
   pip              | "Pip"      | "is seven and a half"   | 124         | "I can't even reach it."     | "On tiptoe I can. My snails looked cold."
 }
 
+// The two clues to who left a print: how large it is, and what's on the feet that walked away.
+pub type Build = small | large
+pub type Footwear = slippers | socks
+
+pub data Pair { build: Build, footwear: Footwear }
+
+pub table pair_of(resident: Resident) -> Pair {
+  :gran => Pair { build: :small, footwear: :slippers }
+  :dad  => Pair { build: :large, footwear: :slippers }
+  :juno => Pair { build: :large, footwear: :socks }
+  :pip  => Pair { build: :small, footwear: :socks }
+}
+
 // The cat leaves traces too, but it's never a suspect.
 pub type Body = person(Resident) | cat
 

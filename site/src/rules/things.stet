@@ -77,3 +77,6 @@ pub table placing(thing: Thing) -> Placing {
 pub fn Thing.spot(self) -> Point { placing(self).spot }
 
 pub fn Thing.is_seat(self) -> Bool { @pastime == :sitting }
+
+// A grip is the same size for everyone, or the dial would give the game away.
+pub fn Thing.is_gripped(self) -> Bool { self is :dial | :door_handle | :kitchen_tap | :bath_tap }
