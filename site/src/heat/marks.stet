@@ -17,7 +17,8 @@ pub fn Cause.place(self) -> Point {
   }
 }
 
-// A foot is down for a moment, and in a sock, so it leaves only this fraction of a hand's warmth.
+// A foot is down for a moment, and in a sock or a slipper, so it leaves only this fraction of a
+// hand's warmth.
 const footstep_fraction = 4
 
 pub type Mark {

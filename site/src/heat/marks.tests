@@ -1,5 +1,5 @@
 import ../house/house { house, touched_part }
-import ../rules/household { Body, everyone }
+import ../rules/household { Body, Resident, everyone }
 import ../rules/space { point, toward }
 import ../rules/things { Thing }
 
@@ -24,14 +24,29 @@ test "a footprint starts 3° warm, and fades fastest on tiles and slowest on a r
   expect warmth_on == [[3000, 850], [3000, 1530], [3000, 2156]]
 }
 
-test "a footprint is a toe and a heel, in line with the walk, and only on the floor" (turn: u8) {
+test "a sock leaves a ball and a heel, in line with the walk, and only on the floor" (turn: u8) {
   (place, ahead, floor) = (point(300, 450), toward(F64(turn) / 40.0), part_named("Floorboards"))
   mark = step_by(:person(:juno), place, F64(turn) / 40.0, 0)
-  expect mark.warmth_at(floor, place + ahead * 8.0) == 3000
+  expect mark.warmth_at(floor, place + ahead * 5.0) == 3000
   expect mark.warmth_at(floor, place - ahead * 10.0) == 3000
   expect mark.warmth_at(floor, place + ahead * 13.0) == 0
   expect mark.warmth_at(floor, place + ahead.to_the_right() * 6.0) == 0
   expect mark.warmth_at(part_named("Wall"), place) == 0
+}
+
+test "at any age, a slipper is broad and solid, and a sock is narrow, with gaps" (age: Age) {
+  (place, floor) = (point(300, 450), part_named("Floorboards"))
+  for resident in Resident.all {
+    mark = step_by(:person(resident), place, 0.0, age)
+
+    // These are the instep, the two sides of the ball, and the gap behind the toes.
+    shares = [(-5.5, -2.0), (2.0, -5.0), (4.0, 5.0), (7.7, -0.5)].map(((x, y)) => {
+      spot = place + Point { x, y } * (F64(resident.height) / 170.0)
+      F64(mark.warmth_at(floor, spot)) / F64(mark.warmth)
+    })
+
+    expect shares.all(it => if resident is :gran | :dad { it == 1.0 } else { it < 0.6 })
+  }
 }
 
 // The claims only confine a mark to its bounds, so these have to be snug, and cut nothing off.

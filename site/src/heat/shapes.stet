@@ -1,7 +1,7 @@
 // The outlines that bodies leave behind, as a few rounded strokes each.
 import ../house/tracks { Footstep }
 import ../rules/evening { Touch }
-import ../rules/household { Body }
+import ../rules/household { Body, pair_of }
 import ../rules/space { Point, Segment, toward, up }
 import ../rules/things { placing }
 
@@ -94,9 +94,31 @@ pub fn step_shape(step: Footstep) -> List<Stroke> {
     right: ahead.to_the_right(),
     ahead,
     scale: scale_of(step.who),
-    blur: blur_at(step.age) * 1.5,
+    blur: blur_at(step.age),
   }
 
-  if step.who == :cat { return [sheet.stroke((0.0, 0.0), (0.0, 0.5), 1.2)] }
-  [sheet.stroke((0.0, 0.0), (0.0, 7.0), 3.0), sheet.stroke((0.0, -10.0), (0.0, -9.0), 2.2)]
+  :person(resident) = step.who else return paw(Sheet { ..sheet, blur: sheet.blur * 1.5 })
+  match pair_of(resident).footwear {
+    :slippers => slipper(sheet)
+    // Softer edges would run the toes together, and fill in the arch.
+    :socks => sock(Sheet { ..sheet, blur: sheet.blur * 0.7 })
+  }
+}
+
+fn paw(sheet: Sheet) -> List<Stroke> { [sheet.stroke((0.0, 0.0), (0.0, 0.5), 1.2)] }
+
+// One broad sole.
+fn slipper(sheet: Sheet) -> List<Stroke> {
+  [sheet.stroke((0.0, 0.0), (0.0, 7.0), 5.2), sheet.stroke((0.0, -8.0), (0.0, 0.0), 4.2)]
+}
+
+// The foot shows through a sock: its ball, the outer edge of its arch, its heel and its toes.
+fn sock(sheet: Sheet) -> List<Stroke> {
+  [
+    sheet.stroke((0.0, 0.0), (-0.5, 3.0), 3.0),
+    sheet.stroke((2.6, 1.0), (2.6, -7.0), 0.3).lightly(),
+    sheet.stroke((0.5, -10.0), (0.5, -9.5), 2.2),
+    sheet.stroke((-2.5, 10.5), (-2.5, 11.0), 1.4),
+    sheet.stroke((1.8, 10.2), (4.4, 7.4), 0.7),
+  ]
 }
