@@ -61,6 +61,7 @@ html, body { background: var(--night); color: var(--ink); }
 }
 
 .notebook h2 small { font: inherit; }
+.clue { padding: 1px 6px; border-radius: 99px; background: var(--secondary); color: var(--ink); white-space: nowrap; }
 .nothing-yet { margin: 0; color: var(--ink-soft); font-size: 0.82rem; font-style: italic; }
 
 @media (width < 1000px) {

@@ -149,6 +149,7 @@ test "a reading's card has a photo, and says how its warmth gives its age" {
   expect tab.texts(css(".finding p")) == [
     "Plastic, which cools steadily",
     "The print of a hand, 5.7° warmer than it should be. It was let go 2:44–2:38 ago.",
+    "The print is large. A footprint is waiting.",
   ]
   expect tab.texts(css(".marker text")) == ["+5.7°", "about 2:41 ago"]
   expect tab.attribute(css(".marker circle"), "cx") == "92.4"

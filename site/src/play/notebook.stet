@@ -1,13 +1,17 @@
 // What the player has logged in one case, and how well she did.
 import json { Json }
+import ../heat/marks { Mark }
 import ../rules/case { Case, the_readings_name_the_culprit }
 import ../rules/evidence { Reading, is_borne_out, reading_of }
 import ../rules/household { Resident }
 import ../rules/sources { Quirk }
 import ../rules/things { Thing }
+import ./clues { Clues, clues_on }
 
 pub type Notebook {
   things: Set<Thing> = Set(),
+  // These are the things whose footprints she has read.
+  footprints: Set<Thing> = Set(),
   quirks: Set<Quirk> = Set(),
   believed: Set<Resident> = Set(),
   pub readonly accused: Resident? = none,
@@ -17,7 +21,12 @@ pub Notebook is Json
 
 pub fn Notebook.new() -> Notebook { Notebook {} }
 
-pub type Entry = thing(Thing) | quirk(Quirk) | belief(Resident, Bool) | accusation(Resident)
+pub type Entry =
+  | thing(Thing)
+  | footprint(Thing)
+  | quirk(Quirk)
+  | belief(Resident, Bool)
+  | accusation(Resident)
 
 pub fn Notebook.write(edit self, entry: Entry) {
   // An accusation is final, and nothing can be added once the answer is out.
@@ -29,6 +38,7 @@ pub fn Notebook.write(edit self, entry: Entry) {
   claim if old @accused is none {
     (every thing: Thing {
       @things.has(thing) == (old @things.has(thing) or entry == :thing(thing))
+        and @footprints.has(thing) == (old @footprints.has(thing) or entry == :footprint(thing))
     })
       and (every quirk: Quirk {
         @quirks.has(quirk) == (old @quirks.has(quirk) or entry == :quirk(quirk))
@@ -38,6 +48,7 @@ pub fn Notebook.write(edit self, entry: Entry) {
   if @accused is not none { return }
   match entry {
     :thing(thing) => @things.add(thing)
+    :footprint(thing) => @footprints.add(thing)
     :quirk(quirk) => @quirks.add(quirk)
     :belief(resident, true) => @believed.add(resident)
     :belief(resident, false) => @believed.swap_remove(resident)
@@ -46,6 +57,10 @@ pub fn Notebook.write(edit self, entry: Entry) {
 }
 
 pub fn Notebook.has_read(self, thing: Thing) -> Bool { @things.has(thing) }
+
+pub fn Notebook.clues(self, thing: Thing, case: Case, marks: [Mark]) -> Clues {
+  clues_on(thing, case.evening, marks, @footprints.has(thing))
+}
 
 pub fn Notebook.believes(self, resident: Resident) -> Bool { @believed.has(resident) }
 

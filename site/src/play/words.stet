@@ -2,8 +2,10 @@
 import ../rules/cooling { Period, degree }
 import ../rules/evening { Alibi, Evening }
 import ../rules/evidence { Reading, a_sure_reading_has_the_true_age, reading_of }
+import ../rules/household { Resident, pair_of }
 import ../rules/sources { Quirk }
 import ../rules/things { Pastime, Thing }
+import ./clues { Clues }
 
 pub fn clock(seconds: Int) -> Text { "{seconds / 60}:{(seconds % 60).zero_pad(2)}" }
 
@@ -82,6 +84,21 @@ pub fn account_of(reading: Reading) -> Text {
   seen = "{print}, {degrees(reading.warmth)} warmer than it should be."
   period = reading.period else return "{seen} No touch alone would leave that."
   "{seen} It {if reading.is_doubtful() { "seems to have been" } else { "was" }} let go {span(period)}."
+}
+
+pub fn pair_in_words(resident: Resident) -> Text {
+  "{pair_of(resident).build.name}, in {pair_of(resident).footwear.name}"
+}
+
+// What a thing's card says about whose print it has.
+pub fn account_of_clues(clues: Clues) -> Text? {
+  footprint = match try clues.footprint {
+    :faded => "The footprint has faded."
+    :waiting => "A footprint is waiting."
+    :read(footwear) => "The footprint shows {footwear.name}."
+  }
+
+  if clues.build is some(build) { "The print is {build.name}. {footprint}" } else { footprint }
 }
 
 pub fn warning_for(reading: Reading) -> Text? {

@@ -1,9 +1,11 @@
 // The case that's open, and the player's notes on it, which are kept in the browser.
 import storage
 import ../heat/heat { Heat }
+import ../play/clues { Clues }
 import ../play/notebook { Entry, Notebook }
 import ../play/progress { Progress, salvage }
 import ../rules/invent { CaseNumber, invent_case }
+import ../rules/things { Thing }
 
 const saved_key = "house-in-heat"
 
@@ -20,6 +22,8 @@ pub live notebook = @progress.value.notebooks.get(@number) else Notebook()
 pub live readings = @notebook.readings(@case)
 pub live logged = @notebook.logged(@case)
 pub live unlogged = @notebook.unlogged(@case)
+
+pub fn clues_on(thing: Thing) -> Clues { @notebook.clues(thing, @case, @heat.marks) }
 
 pub fn write(entry: Entry) {
   open = @number

@@ -1,6 +1,6 @@
 // The card below the thermal view, which explains what she logged last.
 import browser
-import ../play/words { account_of, capitalized, degrees, warning_for }
+import ../play/words { account_of, account_of_clues, capitalized, degrees, warning_for }
 import ../rules/cooling { camera_error }
 import ../rules/evidence { reading_of }
 import ../rules/sources { Quirk, quirk_source }
@@ -54,6 +54,7 @@ view ThingCard(thing: Thing) {
     <p class="kind">"{capitalized(thing.material.name)}, which {thing.material.pace}"</p>
     <p class="account">{account_of(reading)}</p>
     if warning_for(reading) is some(warning) { <p class="doubt">{warning}</p> }
+    if account_of_clues(game.clues_on(thing)) is some(clues) { <p class="whose">{clues}</p> }
   </div>
   <Curves reading={reading}/>
 }

@@ -1,6 +1,6 @@
 // What each resident says.
 import widgets/dialog
-import ../play/words { activity }
+import ../play/words { activity, pair_in_words }
 import ../rules/household { Resident }
 import ../state/game
 import ../state/walk
@@ -47,7 +47,8 @@ view Statement(resident: Resident) {
     <p>
       "“{resident.denial} At the bang I was "
       <strong>{activity(game.case.evening.alibi_of(resident))}</strong>
-      ".”"
+      ".” "
+      <small class="clue">{pair_in_words(resident)}</small>
     </p>
     <div class="choices">
       <label>

@@ -16,6 +16,10 @@ small { color: var(--ink-soft); font-size: 0.68rem; }
 .remarks { display: flex; flex-wrap: wrap; gap: 0 4px; justify-content: end; }
 .remarks:empty { display: none; }
 
+.clues { grid-column: 1 / -1; display: flex; gap: 4px; align-items: center; margin-bottom: 5px; }
+.clue { color: var(--ink); }
+.waiting { color: var(--warm); }
+
 /* With no date to draw, a row has no track, and takes one line. */
 .is-undated { grid-template-columns: 1fr auto; padding-top: 3px; }
 .is-undated :is(.what, .when) { display: flex; flex-wrap: wrap; gap: 0 6px; align-items: baseline; min-height: 0; }

@@ -1,5 +1,6 @@
 // The player's readings, each drawn as the stretch of time in which its thing was let go.
 import icons { Icon }
+import ../play/clues { Clues }
 import ../play/words { capitalized, date_of, remarks_on }
 import ../rules/cooling { Period, story_length }
 import ../rules/evidence { Reading }
@@ -59,7 +60,21 @@ view Row(reading: Reading, bang: Period?) {
         }
       </div>
     </div>
+    <ClueTags clues={game.clues_on(thing)}/>
   </li>
+}
+
+view ClueTags(clues: Clues) {
+  footprint = clues.footprint else return
+
+  <div class="clues">
+    if clues.build is some(build) { <small class="clue">{build.name}</small> " " }
+    match footprint {
+      :read(footwear) => <small class="clue">{footwear.name}</small>
+      :waiting => <small class="waiting"><Icon name={icons.footprints}/>" footprint waiting"</small>
+      :faded => <small>"footprint faded"</small>
+    }
+  </div>
 }
 
 view Stretch(period: Period, ...i) {
