@@ -1,6 +1,7 @@
 // The two clues to whose print is whose.
-import test_tabs { BrowserTab, css }
-import ./playing { open_house, read_things }
+import test_tabs { BrowserTab, becomes_true, css }
+import ./playing { accuse, click_place, open_house, position_of, read_things, thermal_view }
+import ./rules/space { point }
 import ./rules/things { Thing }
 
 with test_tabs
@@ -8,6 +9,8 @@ with test_tabs
 fn clues_on_rows(tab: BrowserTab) -> List<Text> { tab.texts(css(".reading .clues")) }
 
 fn clues_on_card(tab: BrowserTab) -> List<Text> { tab.texts(css(".finding .whose")) }
+
+fn rings(tab: BrowserTab) -> List<Text> { tab.texts(css(".ring.footprint")) }
 
 test "each statement shows its resident's pair" {
   set_time_limit(2m)
@@ -26,11 +29,89 @@ test "a card and a row give the size, and say whether the footprint is waiting o
   expect clues_on_rows(tab).sorted() == ["large footprint faded", "large footprint waiting"]
 }
 
-test "the dial, the cat's print and a faint one give no clue" {
+test "the hall's prints, the cat's and a faint one give no clue, and no footprint's ring" {
   set_time_limit(2m)
   tab = open_house()
   for thing in [Thing.dial, :sofa, :bath_tap] {
     read_things(tab, [thing])
-    expect clues_on_card(tab) == [] and clues_on_rows(tab) == []
+    expect clues_on_card(tab) == [] and clues_on_rows(tab) == [] and rings(tab) == []
   }
+
+  tab.click("Go to the hall")
+  tab.key_down("left")
+  expect becomes_true(3s, () => tab.is_visible("Read the front door handle"))
+  tab.key_up("left")
+  tab.press_in("Read the front door handle", "enter")
+  expect tab.has_text(css(".account"), "The print of a hand")
+  expect clues_on_card(tab) == [] and clues_on_rows(tab) == [] and rings(tab) == []
+}
+
+test "reading a thing rings its footprint, whose clue is kept until she starts over" {
+  set_time_limit(2m)
+  tab = open_house()
+  tab.click("Go to the bedroom")
+  expect rings(tab) == []
+  tab.click("Read the toy chest")
+  expect rings(tab) == ["footprint"] and tab.count(css(".footprint.is-read")) == 0
+
+  tab.click("Read the footprint by the toy chest")
+  expect tab.texts(css(".finding h2, .finding p")) == [
+    "Footprint by the toy chest",
+    "The first step of whoever let go of it",
+    "The print is large. The footprint shows slippers.",
+  ]
+  expect tab.count(css(".finding .curves")) == 0 and tab.count(css(".footprint.is-read")) == 1
+  expect tab.color_at(css(".finding canvas"), 100.0, 64.0).r
+    > tab.color_at(css(".finding canvas"), 100.0, 20.0).r + 40
+
+  tab.reload()
+  expect clues_on_rows(tab) == ["large slippers"]
+  accuse(tab, :dad)
+  tab.click("Start this one over")
+  tab.click("Start over")
+  tab.click("Go to the bedroom")
+  expect rings(tab) == []
+  tab.click("Read the toy chest")
+  expect clues_on_rows(tab) == ["large footprint waiting"]
+}
+
+test "a faded footprint has no ring, and a tap's gives its only clue" {
+  set_time_limit(2m)
+  tab = open_house()
+  read_things(tab, [:towel])
+  expect rings(tab) == []
+
+  later = open_house(case_number: 116)
+  read_things(later, [:bath_tap])
+  later.click("Read the footprint by the bath tap")
+  expect clues_on_card(later) == ["The footprint shows slippers."]
+  expect clues_on_rows(later) == ["slippers"]
+}
+
+test "a click on a footprint with no ring walks her there, as one beside a ring does" {
+  set_time_limit(2m)
+  tab = open_house()
+  tab.click("Go to the bedroom")
+  start = position_of(tab)
+  click_place(tab, :bedroom, point(1110, 235))
+  expect position_of(tab) != start and tab.count(css(".reading")) == 0
+
+  read_things(tab, [:toy_chest])
+  click_place(tab, :bedroom, point(1060, 275))
+  expect position_of(tab) != start and clues_on_rows(tab) == ["large footprint waiting"]
+}
+
+test "during a pinch, a footprint can't be read" {
+  set_time_limit(2m)
+  tab = open_house()
+  read_things(tab, [:toy_chest])
+  for finger in [1, 2] {
+    tab.finger_down(css(thermal_view), 300.0, 100.0, finger: finger)
+  }
+
+  tab.press_in("Read the footprint by the toy chest", "enter")
+  expect clues_on_rows(tab) == ["large footprint waiting"]
+  tab.cancel_touch()
+  tab.press_in("Read the footprint by the toy chest", "enter")
+  expect clues_on_rows(tab) == ["large slippers"]
 }

@@ -1,19 +1,9 @@
 // Two fingers on the picture, which do nothing.
-import test_tabs { BrowserTab, css, open_blank_tab, wait }
-import ./playing { open_house, pixel_of, position_of, saved_key, thermal_view }
+import test_tabs { BrowserTab, css, wait }
+import ./playing { open_by_touch, open_house, pixel_of, position_of, saved_key, thermal_view }
 import ./rules/space { point }
 
 with test_tabs
-
-fn open_by_touch(width: Int, height: Int) -> BrowserTab {
-  tab = open_blank_tab()
-  tab.set_frame_rate(10)
-  tab.set_reduced_motion(true)
-  tab.add_touch_screen()
-  tab.resize(width, height)
-  tab.visit("/")
-  tab
-}
 
 test "a pinch with the second finger still doesn't walk her, though a tap there does" {
   set_time_limit(2m)

@@ -35,6 +35,16 @@ pub fn read_things(tab: BrowserTab, things: [Thing]) {
   }
 }
 
+pub fn open_by_touch(width: Int, height: Int) -> BrowserTab {
+  tab = open_blank_tab()
+  tab.set_frame_rate(10)
+  tab.set_reduced_motion(true)
+  tab.add_touch_screen()
+  tab.resize(width, height)
+  tab.visit("/")
+  tab
+}
+
 // Where a place is in the picture, in pixels, just after she has been sent to a room.
 pub fn pixel_of(tab: BrowserTab, room: Room, place: Point) -> (F64, F64) {
   var walker = Walker()

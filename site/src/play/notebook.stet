@@ -1,12 +1,13 @@
 // What the player has logged in one case, and how well she did.
 import json { Json }
 import ../heat/marks { Mark }
+import ../house/tracks { Footstep }
 import ../rules/case { Case, the_readings_name_the_culprit }
 import ../rules/evidence { Reading, is_borne_out, reading_of }
 import ../rules/household { Resident }
 import ../rules/sources { Quirk }
 import ../rules/things { Thing }
-import ./clues { Clues, clues_on }
+import ./clues { Clues, clues_on, readable_step }
 
 pub type Notebook {
   things: Set<Thing> = Set(),
@@ -60,6 +61,13 @@ pub fn Notebook.has_read(self, thing: Thing) -> Bool { @things.has(thing) }
 
 pub fn Notebook.clues(self, thing: Thing, case: Case, marks: [Mark]) -> Clues {
   clues_on(thing, case.evening, marks, @footprints.has(thing))
+}
+
+// Reading a thing puts a ring on its footprint, unless that has faded.
+pub fn Notebook.ringed(self, case: Case, marks: [Mark]) -> List<(Thing, Footstep)> {
+  Thing.all
+    .filter(thing => @has_read(thing))
+    .filter_map(thing => (thing, try readable_step(thing, case.evening, marks)))
 }
 
 pub fn Notebook.believes(self, resident: Resident) -> Bool { @believed.has(resident) }

@@ -1,9 +1,10 @@
 // What the player can pick out in the thermal view.
 import ../heat/heat { Heat }
+import ../house/tracks { Footstep }
 import ../picture/camera { Camera, Hit, first_hit }
 import ../rules/cooling { degree }
 import ../rules/sources { Fixture, Quirk, fixture_source, quirk_source }
-import ../rules/space { Point, up }
+import ../rules/space { Point, toward, up }
 import ../rules/things { Thing, placing }
 
 // Nothing can be logged from further than this, in centimeters.
@@ -12,8 +13,11 @@ const range = 620.0
 // A source has to make this much difference to a surface to be noticed there.
 const noticeable = 1 * degree
 
+// A footprint reaches about this far from its middle, in centimeters.
+const half_a_foot = 12.0
+
 // What a click would do.
-pub type Subject = thing(Thing) | quirk(Quirk) | floor(Point) | nothing
+pub type Subject = thing(Thing) | footprint(Thing) | quirk(Quirk) | floor(Point) | nothing
 
 pub data Sighting { name: Text, temperature: Int, subject: Subject }
 
@@ -25,19 +29,22 @@ pub fn sighting_at(
   heat: Heat,
   unlogged: [Quirk],
   logged: [Quirk],
+  ringed: [(Thing, Footstep)] = [],
 ) -> Sighting? {
   hit = try first_hit(camera.eye, camera.ray(x, y))
   Sighting {
     name: name_of(hit, logged),
     temperature: heat.temperature_at(hit.part, hit.side, hit.place),
-    subject: subject_of(hit, camera.eye, unlogged),
+    subject: subject_of(hit, camera.eye, unlogged, ringed),
   }
 }
 
-fn subject_of(hit: Hit, eye: Point, unlogged: [Quirk]) -> Subject {
+fn subject_of(hit: Hit, eye: Point, unlogged: [Quirk], ringed: [(Thing, Footstep)]) -> Subject {
   if hit.place.distance_to(eye) <= range {
     if strongest_quirk(hit, unlogged) is some(quirk) { return :quirk(quirk) }
     if hit.part.thing is some(thing) { return :thing(thing) }
+    underfoot = ringed.first_where(((_, step)) => step.place.distance_to(hit.place) <= half_a_foot)
+    if hit.part.layer == :floor and underfoot is some((thing, _)) { return :footprint(thing) }
   }
 
   if hit.part.layer == :floor { :floor(hit.place.at_height(0.0)) } else { :nothing }
@@ -59,17 +66,29 @@ fn strongest_quirk(hit: Hit, quirks: [Quirk]) -> Quirk? {
   if quirk_source(quirk).warmth_at(hit.place).abs() >= noticeable { quirk } else { none }
 }
 
-// A thing that's in plain view, and its place on the screen.
+// A thing or its footprint that's in plain view, and its place on the screen.
 pub data Target { key thing: Thing, x: F64, y: F64 }
 
 pub fn targets_in(camera: Camera) -> List<Target> {
   Thing.all.filter_map(thing => {
-    (x, y) = try camera.project(thing.spot())
-    is_framed = 0.02 < x < 0.98 and 0.03 < y < 0.97
-    if not is_framed or thing.spot().distance_to(camera.eye) > range { return none }
-    hit = try first_hit(camera.eye, thing.spot() - camera.eye)
+    (x, y, hit) = try look_at(thing.spot(), camera)
     if hit.part.thing == thing { Target { thing, x, y } } else { none }
   })
+}
+
+pub fn footprints_in(camera: Camera, ringed: [(Thing, Footstep)]) -> List<Target> {
+  ringed.filter_map(((thing, step)) => {
+    (x, y, hit) = try look_at(step.place, camera)
+    if hit.part.layer == :floor { Target { thing, x, y } } else { none }
+  })
+}
+
+// Where a place is on the screen, and what shows there, if it's in the picture and within range.
+fn look_at(place: Point, camera: Camera) -> (F64, F64, Hit)? {
+  (x, y) = try camera.project(place)
+  is_framed = 0.02 < x < 0.98 and 0.03 < y < 0.97
+  if not is_framed or place.distance_to(camera.eye) > range { return none }
+  (x, y, try first_hit(camera.eye, place - camera.eye))
 }
 
 // Where a thing's photo is taken from.
@@ -86,4 +105,9 @@ pub fn close_up(thing: Thing) -> Camera {
   ahead = site.facing.outward()
   eye = site.spot + ahead * back + ahead.to_the_right() * (back / 4.0) + up * above
   Camera.aimed(eye, site.spot + up * 3.0, 1.0)
+}
+
+// A footprint's photo is taken from just above it, with the toes to the right.
+pub fn close_up_of_step(step: Footstep) -> Camera {
+  Camera.aimed(step.place + toward(step.bearing).to_the_right() * 8.0 + up * 55.0, step.place, 1.0)
 }

@@ -20,6 +20,7 @@ pub live heat = Heat.of(@case)
 
 pub live notebook = @progress.value.notebooks.get(@number) else Notebook()
 pub live readings = @notebook.readings(@case)
+pub live ringed = @notebook.ringed(@case, @heat.marks)
 pub live logged = @notebook.logged(@case)
 pub live unlogged = @notebook.unlogged(@case)
 

@@ -1,13 +1,13 @@
 // What happens when the player picks something out of the thermal view.
 import ../picture/camera { Camera }
-import ../play/sight { close_up, sighting_at, targets_in }
+import ../play/sight { close_up, close_up_of_step, footprints_in, sighting_at, targets_in }
 import ../rules/sources { Quirk }
 import ../rules/things { Thing }
 import ./fingers
 import ./game
 import ./walk
 
-pub type Topic = thing(Thing) | quirk(Quirk)
+pub type Topic = thing(Thing) | footprint(Thing) | quirk(Quirk)
 
 // Something that she has logged, and where its photo is taken from.
 pub data Finding { topic: Topic, camera: Camera }
@@ -19,7 +19,8 @@ const middle = (0.5, 0.5)
 pub var aim = middle
 
 pub live targets = targets_in(walk.camera)
-pub live sighting = sighting_at(walk.camera, @aim.0, @aim.1, game.heat, game.unlogged, game.logged)
+pub live footprints = footprints_in(walk.camera, game.ringed)
+pub live sighting = sighting_at(walk.camera, @aim.0, @aim.1, game.heat, game.unlogged, game.logged, ringed: game.ringed)
 
 pub fn aim_at(place: (F64, F64)) { @aim = place }
 
@@ -34,6 +35,13 @@ pub fn read_thing(thing: Thing) {
   if fingers.is_pinching { return }
   game.write(:thing(thing))
   @latest = Finding { topic: :thing(thing), camera: close_up(thing) }
+}
+
+pub fn read_footprint(thing: Thing) {
+  if fingers.is_pinching { return }
+  (_, step) = game.ringed.first_where(it => it.0 == thing) else return
+  game.write(:footprint(thing))
+  @latest = Finding { topic: :footprint(thing), camera: close_up_of_step(step) }
 }
 
 fn log_quirk(quirk: Quirk) {
@@ -51,6 +59,7 @@ pub fn pick() {
   seen = @sighting else return
   match seen.subject {
     :thing(thing) => read_thing(thing)
+    :footprint(thing) => read_footprint(thing)
     :quirk(quirk) => log_quirk(quirk)
     :floor(place) => walk.go_to(place)
     :nothing => {}

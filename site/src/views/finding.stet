@@ -21,6 +21,7 @@ pub view LatestFinding() {
       ></canvas>
       match finding.topic {
         :thing(thing) => <ThingCard thing={thing}/>
+        :footprint(thing) => <FootprintCard thing={thing}/>
         :quirk(quirk) => <QuirkCard quirk={quirk}/>
       }
     } else {
@@ -57,6 +58,14 @@ view ThingCard(thing: Thing) {
     if account_of_clues(game.clues_on(thing)) is some(clues) { <p class="whose">{clues}</p> }
   </div>
   <Curves reading={reading}/>
+}
+
+view FootprintCard(thing: Thing) {
+  <div class="words">
+    <h2>"Footprint by the {thing.label}"</h2>
+    <p class="kind">"The first step of whoever let go of it"</p>
+    if account_of_clues(game.clues_on(thing)) is some(clues) { <p class="whose">{clues}</p> }
+  </div>
 }
 
 view QuirkCard(quirk: Quirk) {

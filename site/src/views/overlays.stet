@@ -28,7 +28,7 @@ pub view Meter() {
   <p class="surface">{capitalized(seen.name)}</p>
 }
 
-// A button round each thing that's in view.
+// A button round each thing that's in view, and each footprint that those she has read lead to.
 pub view Rings() {
   for target in inspection.targets {
     <button
@@ -40,6 +40,18 @@ pub view Rings() {
       on.click={inspection.read_thing(target.thing)}
     >
       <span>{target.thing.label}</span>
+    </button>
+  }
+  for target in inspection.footprints {
+    <button
+      class="ring footprint plain"
+      class.is-read={game.clues_on(target.thing).footprint != :waiting}
+      aria-label="Read the footprint by the {target.thing.label}"
+      style.left="{percent(target.x)}%"
+      style.top="{percent(target.y)}%"
+      on.click={inspection.read_footprint(target.thing)}
+    >
+      <span>"footprint"</span>
     </button>
   }
 }
