@@ -1,6 +1,8 @@
 // The two clues to whose print is whose.
-import test_tabs { BrowserTab, becomes_true, css }
-import ./playing { accuse, click_place, open_house, position_of, read_things, thermal_view }
+import test_tabs { BrowserTab, becomes_true, css, wait }
+import ./playing {
+  accuse, click_place, open_by_touch, open_house, position_of, read_things, thermal_view,
+}
 import ./rules/space { point }
 import ./rules/things { Thing }
 
@@ -114,4 +116,54 @@ test "during a pinch, a footprint can't be read" {
   tab.cancel_touch()
   tab.press_in("Read the footprint by the toy chest", "enter")
   expect clues_on_rows(tab) == ["large slippers"]
+}
+
+test "the bed hides the radio's footprint, so the card takes her to it, and E or Enter reads it" {
+  set_time_limit(2m)
+  tab = open_house()
+  read_things(tab, [:radio])
+  expect rings(tab) == []
+  tab.press_in("Go to the footprint", "enter")
+  if each(true, false) {
+    tab.hover(css("h1"))
+    tab.press("e")
+  } else {
+    tab.press_in("Read the footprint by the radio", "enter")
+  }
+
+  expect clues_on_rows(tab) == ["large slippers"] and not tab.is_visible("Go to the footprint")
+}
+
+test "on a phone, a finger reaches every footprint in case 1, and the picture comes into view" {
+  set_time_limit(3m)
+  tab = open_by_touch(320, 640)
+  for thing in [Thing.toy_chest, :radio, :armchair, :piano, :cabinet, :window_seat] {
+    for label in ["Go to the {thing.room.label}", "Read the {thing.label}", "Go to the footprint"] {
+      wait(1s)
+      tab.tap(label)
+    }
+
+    wait(1s)
+    expect 0.0 <= tab.bounding_box(css(thermal_view)).y.round() < 640.0 - 190.0
+    tab.tap("Read the footprint by the {thing.label}")
+  }
+
+  // The rows go by date: toy chest, armchair, window seat, filing cabinet, radio and piano.
+  expect clues_on_rows(tab) == [
+    "large slippers", "small socks", "small socks", "large socks", "large slippers",
+    "small slippers",
+  ]
+}
+
+test "a footprint's ring that's under the plan leaves the plan its clicks" {
+  set_time_limit(2m)
+  tab = open_house(case_number: 9)
+  read_things(tab, [:wardrobe])
+  ring = tab.bounding_box("Read the footprint by the wardrobe door")
+  expect ring.overlaps(tab.bounding_box(css(".plan")))
+  picture = tab.bounding_box(css(".scene"))
+  tab.point_at(css(".scene"), ring.x + 29.0 - picture.x, ring.y + 29.0 - picture.y)
+  tab.pointer_down()
+  tab.pointer_up()
+  expect tab.texts(css(".plan [aria-current]")) != ["bedroom"]
 }

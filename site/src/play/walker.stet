@@ -7,6 +7,10 @@ import ../rules/space { Point, point, toward }
 
 const eye_height = 152.0
 const zoom = 0.56
+const lowest_pitch = -1.2
+
+// How far she stands back from something on the floor, to see it.
+const viewing_distance = 110.0
 
 // Speeds are in centimeters or radians a second.
 const walking_speed = 210.0
@@ -66,10 +70,20 @@ pub fn Walker.go_to(edit self, place: Point) {
   @errand = Errand { corners: route(@place, place), gaze: none }
 }
 
+// She ends up a little way along the walk out from a place on the floor, looking back at it, so
+// there's no furniture in between.
+pub fn Walker.go_to_see(edit self, place: Point) {
+  way_out = route(place, vantage_of(room_at(place) else panic("the floor is indoors")).place)
+  corners = route(@place, along(way_out, viewing_distance).0)
+  line = place - corners[corners.size - 1]
+  pitch = max((-eye_height).atan2(line.length()), lowest_pitch)
+  @errand = Errand { corners, gaze: Gaze { bearing: line.bearing(), pitch } }
+}
+
 // Looking or steering for herself ends any errand.
 pub fn Walker.look(edit self, turn: F64, tilt: F64) {
   @errand = none
-  @gaze = Gaze { bearing: @gaze.bearing + turn, pitch: (@gaze.pitch + tilt).clamp(-1.2, 0.7) }
+  @gaze = Gaze { bearing: @gaze.bearing + turn, pitch: (@gaze.pitch + tilt).clamp(lowest_pitch, 0.7) }
 }
 
 pub fn Walker.steer(edit self, steering: Steering, seconds: F64) {

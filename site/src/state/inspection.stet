@@ -1,4 +1,5 @@
 // What happens when the player picks something out of the thermal view.
+import ../house/tracks { Footstep }
 import ../picture/camera { Camera }
 import ../play/sight { close_up, close_up_of_step, footprints_in, sighting_at, targets_in }
 import ../rules/sources { Quirk }
@@ -37,9 +38,16 @@ pub fn read_thing(thing: Thing) {
   @latest = Finding { topic: :thing(thing), camera: close_up(thing) }
 }
 
+fn step_from(thing: Thing) -> Footstep? { game.ringed.first_where(it => it.0 == thing)?.1 }
+
+// From where she stands, the furniture or the plan may hide a footprint's ring.
+pub fn go_to_footprint(thing: Thing) {
+  if step_from(thing) is some(step) { walk.go_to_see(step.place) }
+}
+
 pub fn read_footprint(thing: Thing) {
   if fingers.is_pinching { return }
-  (_, step) = game.ringed.first_where(it => it.0 == thing) else return
+  step = step_from(thing) else return
   game.write(:footprint(thing))
   @latest = Finding { topic: :footprint(thing), camera: close_up_of_step(step) }
 }

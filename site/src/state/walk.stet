@@ -89,6 +89,12 @@ pub fn go_to(place: Point) {
   skip_if_asked()
 }
 
+pub fn go_to_see(place: Point) {
+  if fingers.is_pinching { return }
+  @walker.go_to_see(place)
+  skip_if_asked()
+}
+
 fn skip_if_asked() {
   if Window.matches_media("(prefers-reduced-motion: reduce)") { @walker.finish_errand() }
 }

@@ -27,6 +27,7 @@ h2 { margin: 0; font: 600 1.2rem / 1.1 var(--font-heading); }
 p { margin: 0; font-size: 0.86rem; line-height: 1.38; }
 .kind, .controls { color: var(--ink-soft); font-size: 0.78rem; }
 .controls b { color: var(--warm); }
+.clues { display: flex; flex-wrap: wrap; gap: 4px 10px; align-items: center; }
 .whose { color: var(--warm); }
 .doubt, .correction { color: var(--cold); }
 

@@ -55,7 +55,7 @@ view ThingCard(thing: Thing) {
     <p class="kind">"{capitalized(thing.material.name)}, which {thing.material.pace}"</p>
     <p class="account">{account_of(reading)}</p>
     if warning_for(reading) is some(warning) { <p class="doubt">{warning}</p> }
-    if account_of_clues(game.clues_on(thing)) is some(clues) { <p class="whose">{clues}</p> }
+    <Whose thing={thing}/>
   </div>
   <Curves reading={reading}/>
 }
@@ -64,7 +64,27 @@ view FootprintCard(thing: Thing) {
   <div class="words">
     <h2>"Footprint by the {thing.label}"</h2>
     <p class="kind">"The first step of whoever let go of it"</p>
-    if account_of_clues(game.clues_on(thing)) is some(clues) { <p class="whose">{clues}</p> }
+    <Whose thing={thing}/>
+  </div>
+}
+
+view Whose(thing: Thing) {
+  clues = game.clues_on(thing)
+  account = account_of_clues(clues) else return
+
+  <div class="clues">
+    <p class="whose">{account}</p>
+    if clues.footprint == :waiting {
+      <button
+        class="small"
+        on.click={
+          inspection.go_to_footprint(thing)
+          Window.scroll_into_view("viewfinder")
+        }
+      >
+        "Go to the footprint"
+      </button>
+    }
   </div>
 }
 

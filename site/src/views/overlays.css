@@ -73,7 +73,8 @@
 
 /* A footprint's ring lies under the things' rings and the plan, so it never takes their clicks. */
 .footprint { z-index: 0; border-color: var(--warm); }
-.footprint span { top: 100%; bottom: auto; translate: -50% 1px; pointer-events: none; }
+.footprint span { pointer-events: none; }
+.has-room-below span { top: 100%; bottom: auto; translate: -50% 1px; }
 
 .scale { position: absolute; z-index: 1; top: 22%; right: 10px; height: 56%; pointer-events: none; }
 .colors { stroke: #ffffff70; }

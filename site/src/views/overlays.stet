@@ -46,6 +46,7 @@ pub view Rings() {
     <button
       class="ring footprint plain"
       class.is-read={game.clues_on(target.thing).footprint != :waiting}
+      class.has-room-below={target.y < 0.8}
       aria-label="Read the footprint by the {target.thing.label}"
       style.left="{percent(target.x)}%"
       style.top="{percent(target.y)}%"

@@ -16,7 +16,8 @@ small { color: var(--ink-soft); font-size: 0.68rem; }
 .remarks { display: flex; flex-wrap: wrap; gap: 0 4px; justify-content: end; }
 .remarks:empty { display: none; }
 
-.clues { grid-column: 1 / -1; display: flex; gap: 4px; align-items: center; margin-bottom: 5px; }
+/* The track runs on behind the clues, so that the bang is one unbroken line. */
+.clues { grid-area: 2 / 1 / auto / -1; z-index: 1; display: flex; gap: 4px; align-items: center; margin-bottom: 5px; }
 .clue { color: var(--ink); }
 .waiting { color: var(--warm); }
 
@@ -27,13 +28,14 @@ small { color: var(--ink-soft); font-size: 0.68rem; }
 /* There's a line for each minute. */
 .track {
   position: relative;
+  grid-area: 1 / 2 / 3;
   border-right: 1px solid var(--line);
   background: linear-gradient(90deg, var(--line) 1px, transparent 0) 0 0 / 10% 100%;
 }
 
 .track i { position: absolute; min-width: 4px; transition: left 0.7s, right 0.7s; }
 .bang { top: 0; bottom: 0; background: #ffffff38; }
-.bar { top: 27%; bottom: 27%; border-radius: 2px; background: var(--warm); }
+.bar { top: 0.55rem; height: 1rem; border-radius: 2px; background: var(--warm); }
 
 /* Blue and dashed means skewed, and green means the cat. A row may be both. */
 .is-doubtful .bar { background: none; outline: 1.5px dashed var(--cold); }

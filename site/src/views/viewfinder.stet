@@ -35,7 +35,7 @@ pub view Viewfinder() {
     inspection.pick()
   }
 
-  <div class="viewfinder" on.pointerleave={inspection.aim_ahead()}>
+  <div id="viewfinder" class="viewfinder" on.pointerleave={inspection.aim_ahead()}>
     <canvas
       role="img"
       aria-label="The thermal view of the {walk.walker.room().label}"
