@@ -1,6 +1,7 @@
 // The chart of who let go of what, as the player has filled it in.
 import json { Json }
 import ../rules/household { Resident }
+import ../rules/things { Thing }
 
 pub table Column | label: Str    | phrase: Str {
   before         | "Before"      | "before the bang"
@@ -9,3 +10,28 @@ pub table Column | label: Str    | phrase: Str {
 }
 
 pub data Square is Json { resident: Resident, column: Column }
+
+pub type Chart { squares: Map<Square, Thing> = Map() }
+  // A thing is in one square at most.
+  claim every square, thing in @squares {
+    every other, other_thing in @squares { square == other or thing != other_thing }
+  }
+
+pub Chart is Json
+
+pub fn Chart.new() -> Chart { Chart {} }
+
+pub fn Chart.thing_in(self, square: Square) -> Thing? { @squares.get(square) }
+
+// With no thing, this empties the square.
+pub fn Chart.put(edit self, square: Square, thing: Thing?) {
+  // No other square changes, except the one that the thing has come from.
+  claim @thing_in(square) == thing
+  claim every other: Square {
+    other == square
+      or @thing_in(other) == if old @thing_in(other) == thing { none } else { old @thing_in(other) }
+  }
+
+  @squares.retain((other, held) => other != square and held != thing)
+  if thing is some(placed) { @squares[square] = placed }
+}

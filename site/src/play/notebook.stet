@@ -7,6 +7,7 @@ import ../rules/evidence { Reading, is_borne_out, reading_of }
 import ../rules/household { Resident }
 import ../rules/sources { Quirk }
 import ../rules/things { Thing }
+import ./chart { Chart, Square }
 import ./clues { Clues, clues_on, readable_step }
 
 pub type Notebook {
@@ -15,6 +16,7 @@ pub type Notebook {
   footprints: Set<Thing> = Set(),
   quirks: Set<Quirk> = Set(),
   believed: Set<Resident> = Set(),
+  pub readonly chart: Chart = Chart(),
   pub readonly accused: Resident? = none,
 }
 
@@ -27,6 +29,7 @@ pub type Entry =
   | footprint(Thing)
   | quirk(Quirk)
   | belief(Resident, Bool)
+  | placing(Square, Thing?)
   | accusation(Resident)
 
 pub fn Notebook.write(edit self, entry: Entry) {
@@ -46,6 +49,18 @@ pub fn Notebook.write(edit self, entry: Entry) {
       })
   }
 
+  // The chart takes any thing that she has read, right or wrong, and nothing else changes it.
+  claim if old @accused is none
+      and entry is :placing(square, thing)
+      and (if thing is some(placed) { @things.has(placed) }) {
+    @chart.thing_in(square) == thing and every other: Square {
+      spec held = old @chart.thing_in(other)
+      other == square or @chart.thing_in(other) == if held == thing { none } else { held }
+    }
+  } else {
+    identical(@chart, old @chart)
+  }
+
   if @accused is not none { return }
   match entry {
     :thing(thing) => @things.add(thing)
@@ -53,6 +68,8 @@ pub fn Notebook.write(edit self, entry: Entry) {
     :quirk(quirk) => @quirks.add(quirk)
     :belief(resident, true) => @believed.add(resident)
     :belief(resident, false) => @believed.swap_remove(resident)
+    :placing(_, some(thing)) if not @has_read(thing) => {}
+    :placing(square, thing) => @chart.put(square, thing)
     :accusation(resident) => @accused = resident
   }
 }

@@ -32,4 +32,30 @@ test "a wrong accusation can't be taken back" {
 
 test "a notebook reads back as it was saved" (entries: List<Entry>) {
   expect json.decode<Notebook>(json.encode(notebook_of(entries))) == notebook_of(entries)
+
+  // With everything read, every placing takes.
+  full = notebook_of(Thing.all.map(it => Entry.thing(it)) + entries)
+  expect json.decode<Notebook>(json.encode(full)) == full
+}
+
+test "a thing that she has read can be placed, moved, replaced and taken out, until she accuses" {
+  (first, last) =
+    (Square { resident: :gran, column: :before }, Square { resident: :dad, column: :after })
+  var notebook = notebook_of([:thing(:dial), :thing(:radio)])
+  steps: List<(Entry, Thing?, Thing?)> = [
+    (:placing(first, :radio), :radio, none),
+    (:placing(first, :bed), :radio, none),
+    (:placing(last, :radio), none, :radio),
+    (:placing(last, :radio), none, :radio),
+    (:placing(last, :dial), none, :dial),
+    (:placing(first, :radio), :radio, :dial),
+    (:placing(last, none), :radio, none),
+    (:accusation(:pip), :radio, none),
+    (:placing(last, :radio), :radio, none),
+  ]
+
+  for (entry, in_first, in_last) in steps {
+    notebook.write(entry)
+    expect (notebook.chart.thing_in(first), notebook.chart.thing_in(last)) == (in_first, in_last)
+  }
 }

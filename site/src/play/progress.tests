@@ -7,6 +7,9 @@ table Damage | spoiled: Str {
   resident   | `{"accused":"mum"}`
   twice      | `{"things":["dial","dial"]}`
   two_fields | `{"accused":"dad","accused":"pip"}`
+  footprint  | `{"footprints":["raido"]}`
+  column     | `{"chart":{"squares":[[{"resident":"dad","column":"later"},"dial"]]}}`
+  two_places | `{"chart":{"squares":[[{"resident":"dad","column":"bang"},"dial"],[{"resident":"pip","column":"bang"},"dial"]]}}`
   no_list    | `{"believed":7}`
   half_pair  | `{"things":["\ud800"]}`
   list       | `[]`
