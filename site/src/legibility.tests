@@ -1,16 +1,9 @@
 // What she needs is in view, and nothing is printed over it.
-import json
 import test_tabs { BoundingBox, BrowserTab, css }
-import ./playing { open_house, open_saved, saved_key, thermal_view }
+import ./playing { all_read, open_house, open_saved, saved_key, thermal_view }
 import ./rules/rooms { Room }
-import ./rules/things { Thing }
 
 with test_tabs
-
-fn all_read(number: Int) -> Text {
-  things = Thing.all.map(it => Text(it.name))
-  json.fill(`{"open":?,"notebooks":[[?,{"things":?}]]}`, number, number, things)
-}
 
 fn is_inside(box: BoundingBox, frame: BoundingBox) -> Bool {
   frame.x <= box.x

@@ -1,6 +1,9 @@
 // Steps that the page's tests share.
+import json
 import test_tabs { BrowserTab, css, open_blank_tab, wait }
+import ./play/chart { Column }
 import ./play/walker { Walker }
+import ./play/words { capitalized }
 import ./rules/household { Resident }
 import ./rules/rooms { Room }
 import ./rules/space { Point }
@@ -9,6 +12,11 @@ import ./rules/things { Thing }
 pub const thermal_view = ".viewfinder canvas"
 
 pub const saved_key = "house-in-heat"
+
+pub fn all_read(number: Int) -> Text {
+  things = Thing.all.map(it => Text(it.name))
+  json.fill(`{"open":?,"notebooks":[[?,{"things":?}]]}`, number, number, things)
+}
 
 pub fn open_house(case_number: Int = 1, is_animated: Bool = false) -> BrowserTab {
   text = `{"open":` + "{case_number}" + `,"notebooks":[]}`
@@ -62,6 +70,18 @@ pub fn click_place(tab: BrowserTab, room: Room, place: Point) {
   tab.pointer_down()
   tab.pointer_up()
   wait(100ms)
+}
+
+// A square of the chart, whatever it holds.
+pub fn square(resident: Resident, column: Column) -> Text {
+  css(`button[aria-label^="` + "{resident.label}'s square {column.phrase}" + `"]`)
+}
+
+pub fn choice(thing: Thing) -> Text { css(".choice", showing: capitalized(thing.label)) }
+
+pub fn fill_in(tab: BrowserTab, resident: Resident, column: Column, thing: Thing) {
+  tab.click(square(resident, column))
+  tab.click(choice(thing))
 }
 
 pub fn accuse(tab: BrowserTab, resident: Resident) {

@@ -13,6 +13,7 @@ pub data Square is Json { resident: Resident, column: Column }
 
 pub type Chart { squares: Map<Square, Thing> = Map() }
   // A thing is in one square at most.
+  // allow(slow-guard): there are only twelve squares.
   claim every square, thing in @squares {
     every other, other_thing in @squares { square == other or thing != other_thing }
   }
@@ -22,6 +23,10 @@ pub Chart is Json
 pub fn Chart.new() -> Chart { Chart {} }
 
 pub fn Chart.thing_in(self, square: Square) -> Thing? { @squares.get(square) }
+
+pub fn Chart.square_of(self, thing: Thing) -> Square? {
+  @squares.keys().first_where(square => @thing_in(square) == thing)
+}
 
 // With no thing, this empties the square.
 pub fn Chart.put(edit self, square: Square, thing: Thing?) {

@@ -83,7 +83,10 @@ pub fn Walker.go_to_see(edit self, place: Point) {
 // Looking or steering for herself ends any errand.
 pub fn Walker.look(edit self, turn: F64, tilt: F64) {
   @errand = none
-  @gaze = Gaze { bearing: @gaze.bearing + turn, pitch: (@gaze.pitch + tilt).clamp(lowest_pitch, 0.7) }
+  @gaze = Gaze {
+    bearing: @gaze.bearing + turn,
+    pitch: (@gaze.pitch + tilt).clamp(lowest_pitch, 0.7),
+  }
 }
 
 pub fn Walker.steer(edit self, steering: Steering, seconds: F64) {

@@ -5,6 +5,7 @@ import ../rules/evidence { Reading, a_sure_reading_has_the_true_age, reading_of 
 import ../rules/household { Resident, pair_of }
 import ../rules/sources { Quirk }
 import ../rules/things { Pastime, Thing }
+import ./chart { Square }
 import ./clues { Clues }
 
 pub fn clock(seconds: Int) -> Text { "{seconds / 60}:{(seconds % 60).zero_pad(2)}" }
@@ -109,6 +110,8 @@ pub fn warning_for(reading: Reading) -> Text? {
 fn effect_of(reading: Reading) -> Str {
   if reading.skew > 0 { "warming" } else { "chilling" }
 }
+
+pub fn name_of(square: Square) -> Text { "{square.resident.label}'s square {square.column.phrase}" }
 
 // What the player should do next.
 pub fn advice(readings: [Reading]) -> Text {

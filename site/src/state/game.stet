@@ -4,6 +4,7 @@ import ../heat/heat { Heat }
 import ../play/clues { Clues }
 import ../play/notebook { Entry, Notebook }
 import ../play/progress { Progress, salvage }
+import ../play/settling { answers_of }
 import ../rules/invent { CaseNumber, invent_case }
 import ../rules/things { Thing }
 
@@ -17,6 +18,9 @@ live progress = storage.slot(saved_key, @salvaged?.progress else Progress {})
 pub live number = @progress.value.open
 pub live case = invent_case(@number)
 pub live heat = Heat.of(@case)
+
+live answers = answers_of(@case, @heat.marks)
+pub live settled_count = @answers.count(it => it.is_settled)
 
 pub live notebook = @progress.value.notebooks.get(@number) else Notebook()
 pub live readings = @notebook.readings(@case)

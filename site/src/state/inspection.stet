@@ -21,7 +21,16 @@ pub var aim = middle
 
 pub live targets = targets_in(walk.camera)
 pub live footprints = footprints_in(walk.camera, game.ringed)
-pub live sighting = sighting_at(walk.camera, @aim.0, @aim.1, game.heat, game.unlogged, game.logged, ringed: game.ringed)
+
+pub live sighting = sighting_at(
+  walk.camera,
+  @aim.0,
+  @aim.1,
+  game.heat,
+  game.unlogged,
+  game.logged,
+  ringed: game.ringed,
+)
 
 pub fn aim_at(place: (F64, F64)) { @aim = place }
 

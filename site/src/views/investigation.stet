@@ -5,6 +5,7 @@ import ../state/game
 import ../state/inspection
 import ../state/replay
 import ../state/walk
+import ./chart { Chart }
 import ./finding { LatestFinding }
 import ./plan { Plan }
 import ./quirks { Quirks }
@@ -41,6 +42,7 @@ pub view Investigation() {
       <Quirks/>
       <Statements/>
       <Timeline/>
+      <Chart/>
     </aside>
   </div>
 }

@@ -12,8 +12,6 @@ fn percent_along(age: Int) -> F64 {
 }
 
 pub view Timeline() {
-  bang = game.readings.first_where(it => it.thing == :dial)?.period
-
   <section aria-labelledby="timeline">
     <h2 id="timeline">"When each thing was let go"</h2>
     if game.readings.is_empty() {
@@ -21,17 +19,18 @@ pub view Timeline() {
     } else {
       <div class="axis" aria-hidden="true"><span>"10 min ago"</span><span>"now"</span></div>
       <ol>
-        for reading in game.readings key reading.thing { <Row reading={reading} bang={bang}/> }
+        for reading in game.readings key reading.thing { <li><Row reading={reading}/></li> }
       </ol>
     }
   </section>
 }
 
-view Row(reading: Reading, bang: Period?) {
+pub view Row(reading: Reading) {
+  bang = game.readings.first_where(it => it.thing == :dial)?.period
   thing = reading.thing
   remarks = remarks_on(reading)
 
-  <li
+  <div
     class="reading"
     class.is-undated={reading.period is none}
     class.is-doubtful={remarks.has(:skewed)}
@@ -61,7 +60,7 @@ view Row(reading: Reading, bang: Period?) {
       </div>
     </div>
     <ClueTags clues={game.clues_on(thing)}/>
-  </li>
+  </div>
 }
 
 view ClueTags(clues: Clues) {
