@@ -8,7 +8,7 @@ with test_tabs
 
 fn stars(tab: BrowserTab) -> List<Text> { tab.texts(css(".merits .is-earned")) }
 
-test "a thorough player earns all three stars, and goes on to a fresh case" {
+test "a thorough player earns the first three stars, and goes on to a fresh case" {
   set_time_limit(2m)
   tab = open_house()
   click_place(tab, :hall, point(520, 525))

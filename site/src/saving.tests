@@ -1,6 +1,6 @@
 // Opening the notes that were saved before.
 import test_tabs { BrowserTab, css, open_tab, wait }
-import ./playing { open_saved, read_things, saved_key }
+import ./playing { open_saved, read_things, saved_key, square }
 import ./rules/household { Resident }
 
 with test_tabs
@@ -22,6 +22,36 @@ test "notes that name every thing, quirk and resident still open" {
   expect Resident.all.all(it => tab.is_checked("Believe {it.label}"))
   tab.click("Next case")
   expect tab.has_text(css(".verdict h2"), "Gran.")
+}
+
+// Never change this one either.
+const with_a_chart = """
+  \{"open":1,"notebooks":[[1,\{"things":["dial","toy_chest","radio"],"footprints":["toy_chest"],
+  "quirks":[],"believed":[],"chart":\{"squares":[[\{"resident":"gran","column":"before"},"radio"],
+  [\{"resident":"dad","column":"bang"},"dial"],[\{"resident":"pip","column":"after"},"toy_chest"]]}}]]}
+  """
+
+test "notes with a footprint, and a thing in each column of the chart, still open" {
+  set_time_limit(2m)
+  tab = open_saved(with_a_chart)
+  expect tab.texts(css(".reading .clues")) == ["large slippers", "large footprint waiting"]
+  expect [square(:gran, :before), square(:dad, :bang), square(:pip, :after)].flat_map(
+    it => tab.texts(it)
+  ) == ["radio", "thermostat dial", "toy chest"]
+}
+
+test "notes from before there was a chart keep their stars, and miss the fourth" {
+  set_time_limit(2m)
+  tab = open_saved(
+    `{"open":1,"notebooks":[[1,{"things":["dial"],"quirks":[],"believed":[],"accused":"dad"}],`
+      + `[2,{"things":["radio"],"quirks":[],"believed":[],"accused":null}]]}`
+  )
+  expect tab.is_visible("Yes, it was Dad.") and notices(tab) == []
+  expect tab.texts(css(".merits .is-earned")) == ["Named the culprit"]
+  expect tab.count(css(".merits li")) == 4
+  tab.click("Next case")
+  expect tab.count(css(".square.is-empty")) == 12
+  expect tab.texts(css(".reading .clues")) == ["small footprint waiting"]
 }
 
 fn three_notebooks(open: Int, second_thing: Str) -> Text {

@@ -9,6 +9,7 @@ import ../rules/sources { Quirk }
 import ../rules/things { Thing }
 import ./chart { Chart, Square }
 import ./clues { Clues, clues_on, readable_step }
+import ./settling { Answer }
 
 pub type Notebook {
   things: Set<Thing> = Set(),
@@ -119,19 +120,60 @@ pub fn Notebook.readings(self, case: Case) -> List<Reading> {
     .sorted_by(it => (it.thing != :dial, -(it.period?.middle() else 0)))
 }
 
+pub table Grade | label: Str {
+  right         | "right"
+  missed        | "missed"
+  not_counted   | "not counted"
+}
+
+// A square as the verdict shows it. `hers` is what she put there, if that isn't the true thing.
+pub data Graded { answer: Answer, hers: Thing?, grade: Grade }
+
+pub fn Notebook.graded(self, answers: [Answer]) -> List<Graded> {
+  // Nothing is given away until she has accused someone.
+  claim result.size == if @accused is none { 0 } else { answers.size }
+  claim every i, square in result {
+    spec is_right = @chart.thing_in(answers[i].square) == answers[i].touch.thing
+    square.answer == answers[i]
+      and (square.grade == :not_counted) == not answers[i].is_settled
+      and (square.grade == :right) == (answers[i].is_settled and is_right)
+  }
+
+  if @accused is none { return [] }
+  answers.map(answer => {
+    held = @chart.thing_in(answer.square)
+    is_right = held == answer.touch.thing
+    Graded {
+      answer,
+      hers: if is_right { none } else { held },
+      grade: if not answer.is_settled { :not_counted } else if is_right { :right } else { :missed },
+    }
+  })
+}
+
 // Each of these earns a star.
 pub table Merit | label: Str {
   culprit       | "Named the culprit"
   alibis        | "Dated the dial and all three true alibis"
   quirks        | "Logged every quirk"
+  retraced      | "Retraced the evening"
 }
 
-pub fn Notebook.has_earned(self, merit: Merit, case: Case) -> Bool {
+pub fn Notebook.has_earned(self, merit: Merit, case: Case, answers: [Answer]) -> Bool {
+  // The fourth star is for the settled squares alone, whoever she accuses.
+  claim if merit == :retraced {
+    result
+      == (@accused is not none and every answer in answers {
+        not answer.is_settled or @chart.thing_in(answer.square) == answer.touch.thing
+      })
+  }
+
   match merit {
     :culprit => @accused == case.culprit
     :alibis => @has_read(:dial)
       and Resident.all.filter_map(it => case.proof_of_alibi(it)).all(it => @has_dated(it, case))
     :quirks => @unlogged(case).is_empty()
+    :retraced => @accused is not none and @graded(answers).all(it => it.grade != :missed)
   }
 }
 

@@ -1,4 +1,8 @@
+import ../heat/heat { Heat }
 import ../rules/examples { dads_evening }
+import ../rules/invent { CaseNumber, invent_case }
+import ./chart { Column }
+import ./settling { answers_of }
 
 fn dads_case() -> Case { Case.of(dads_evening()) else panic("it's fair") }
 
@@ -9,7 +13,8 @@ fn notebook_of(entries: [Entry]) -> Notebook {
 }
 
 fn merits(entries: [Entry]) -> List<Merit> {
-  Merit.all.filter(merit => notebook_of(entries).has_earned(merit, dads_case()))
+  answers = answers_of(dads_case(), Heat.of(dads_case()).marks)
+  Merit.all.filter(merit => notebook_of(entries).has_earned(merit, dads_case(), answers))
 }
 
 test "readings are listed once each, from the oldest, after the dial and before the undated" {
@@ -23,7 +28,8 @@ test "an alibi only counts as dated once its quirk is logged" {
   expect merits(read) == []
   expect merits(read + [:quirk(:flue)]) == [:alibis]
   expect merits(read[1..].list() + [:quirk(:flue)]) == []
-  expect merits(read + [:quirk(:flue), :quirk(:hall_pipe), :accusation(:dad)]) == Merit.all
+  expect merits(read + [:quirk(:flue), :quirk(:hall_pipe), :accusation(:dad)])
+    == [:culprit, :alibis, :quirks]
 }
 
 test "a wrong accusation can't be taken back" {
@@ -58,4 +64,47 @@ test "a thing that she has read can be placed, moved, replaced and taken out, un
     notebook.write(entry)
     expect (notebook.chart.thing_in(first), notebook.chart.thing_in(last)) == (in_first, in_last)
   }
+}
+
+// Each row is a resident's, from before the bang to after it.
+fn is_retraced(number: CaseNumber, rows: List<List<Thing?>>, accused: Resident) -> Bool {
+  var notebook = notebook_of(Thing.all.map(it => Entry.thing(it)))
+  for i, resident in Resident.all {
+    for j, column in Column.all {
+      notebook.write(:placing(Square { resident, column }, rows[i][j]))
+    }
+  }
+
+  notebook.write(:accusation(accused))
+  case = invent_case(number)
+  notebook.has_earned(:retraced, case, answers_of(case, Heat.of(case).marks))
+}
+
+test "in case 1, the fourth star takes the ten settled squares, whatever else she does" {
+  var rows: List<List<Thing?>> = [
+    [none, :basin, :piano],
+    [:toy_chest, :dial, :radio],
+    [:towel, :biscuit_jar, :cabinet],
+    [none, :armchair, :window_seat],
+  ]
+
+  expect is_retraced(1, rows, :dad) and is_retraced(1, rows, :pip)
+  rows[0][0] = :sofa
+  expect is_retraced(1, rows, :dad)
+  rows[2][0] = none
+  expect not is_retraced(1, rows, :dad)
+  (rows[1][0], rows[2][0]) = (some(:towel), some(:toy_chest))
+  expect not is_retraced(1, rows, :dad)
+}
+
+test "in case 49, five squares earn it, whichever way round the two seats go" {
+  (grans, pips) = each((Thing.toy_chest, Thing.window_seat), (:window_seat, :toy_chest))
+  rows: List<List<Thing?>> = [
+    [none, grans, :towel],
+    [none, :dial, :radio],
+    [none, :biscuit_jar, none],
+    [none, pips, :tape_deck],
+  ]
+
+  expect is_retraced(49, rows, :dad)
 }

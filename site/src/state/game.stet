@@ -2,7 +2,7 @@
 import storage
 import ../heat/heat { Heat }
 import ../play/clues { Clues }
-import ../play/notebook { Entry, Notebook }
+import ../play/notebook { Entry, Merit, Notebook }
 import ../play/progress { Progress, salvage }
 import ../play/settling { answers_of }
 import ../rules/invent { CaseNumber, invent_case }
@@ -19,6 +19,7 @@ pub live number = @progress.value.open
 pub live case = invent_case(@number)
 pub live heat = Heat.of(@case)
 
+// The views get these only through the notebook, which keeps them back until the accusation.
 live answers = answers_of(@case, @heat.marks)
 pub live settled_count = @answers.count(it => it.is_settled)
 
@@ -27,8 +28,11 @@ pub live readings = @notebook.readings(@case)
 pub live ringed = @notebook.ringed(@case, @heat.marks)
 pub live logged = @notebook.logged(@case)
 pub live unlogged = @notebook.unlogged(@case)
+pub live graded = @notebook.graded(@answers)
 
 pub fn clues_on(thing: Thing) -> Clues { @notebook.clues(thing, @case, @heat.marks) }
+
+pub fn has_earned(merit: Merit) -> Bool { @notebook.has_earned(merit, @case, @answers) }
 
 pub fn write(entry: Entry) {
   open = @number

@@ -15,6 +15,7 @@ pub view Replay() {
 
   <div class="stage">
     <canvas
+      id="replay"
       class="replay"
       width={backdrop.width}
       height={backdrop.height}

@@ -8,6 +8,7 @@ import ../rules/household { Resident }
 import ../rules/invent { CaseNumber }
 import ../state/game
 import ./looks { Portrait }
+import ./retraced { Retraced }
 
 pub view Verdict(accused: Resident) {
   culprit = game.case.culprit
@@ -34,6 +35,7 @@ pub view Verdict(accused: Resident) {
       </button>
     </div>
   </section>
+  <Retraced/>
   <section aria-labelledby="truth">
     <h2 id="truth">"What the prints said"</h2>
     <ul class="truths">
@@ -58,7 +60,7 @@ fn ask_to_start_over() {
 }
 
 view Star(merit: Merit) {
-  is_earned = game.notebook.has_earned(merit, game.case)
+  is_earned = game.has_earned(merit)
 
   <li class.is-earned={is_earned}>
     <Icon name={icons.star} role="img" aria-label={if is_earned { "Earned" } else { "Missed" }}/>
