@@ -123,3 +123,14 @@ test "in case 5, the quirks change the armchair's date, but neither its clues no
     "Dad's square at the bang: thermostat dial you put the armchair missed",
   ]
 }
+
+test "the help explains the clues, the chart and the star, and opens at its top" {
+  set_time_limit(2m)
+  tab = open_house()
+  (width, height) = each((320, 640), (1280, 800))
+  tab.resize(width, height)
+  tab.click("How to play")
+  expect tab.texts(css(".help ul b"))
+    == ["Read the size.", "Read the footprint.", "Fill in the chart.", "Never guess."]
+  expect tab.bounding_box(css(".help h2")).y >= 0.0 and not tab.overflows_horizontally(css(".help"))
+}

@@ -1,6 +1,7 @@
 .help { width: min(620px, 100% - 20px); max-width: none; }
-h2 { margin: 0; font: 600 1.5rem var(--font-heading); }
-ol { display: grid; gap: 6px; margin: 12px 0; padding-left: 1.3em; font-size: 0.9rem; line-height: 1.4; }
+h2 { margin: 0; outline: none; font: 600 1.5rem var(--font-heading); }
+h3 { margin: 0; font: 600 1.1rem var(--font-heading); }
+ol, ul { display: grid; gap: 6px; margin: 12px 0; padding-left: 1.3em; font-size: 0.9rem; line-height: 1.4; }
 li { margin: 0; }
 b { color: var(--warm); }
 

@@ -20,8 +20,10 @@ pub view Help() {
   </button>
   if @is_open {
     <dialog.Dialog class="help" aria-label="How to play" on.close={@is_open = false}>
-      <h2>"How to play"</h2>
+      // With the focus on the button, a short window would open on the end of the text.
+      <h2 tabindex="-1" autofocus>"How to play"</h2>
       <Steps/>
+      <Retracing/>
       <div class="reference">
         <Curves reading={none}/>
         <Keys/>
@@ -50,6 +52,28 @@ view Steps() {
       " You get one try. There's no hurry, because nothing cools while you look."
     </li>
   </ol>
+}
+
+view Retracing() {
+  <h3>"For a fourth star, retrace the evening"</h3>
+  <ul>
+    <li>
+      <b>"Read the size."</b>
+      " A person's print of 1° or more is small or large. The dial, the front door handle and the taps are gripped, and give no size."
+    </li>
+    <li>
+      <b>"Read the footprint."</b>
+      " Reading such a print puts a ring on its owner's first step away, unless that has faded below 1°. It shows slippers, which leave one broad sole, or socks, which show the toes. If it's out of sight, the thing's card takes you to it. The hall is too trodden to read. Each statement gives the resident's size and footwear, and quirks change neither clue."
+    </li>
+    <li>
+      <b>"Fill in the chart."</b>
+      " Apart from the front door, everyone let go of three things: one before the bang, one at it and one after. Choose a square, and put in any thing that you've read, or empty it. Placing a thing again moves it. The chart is optional, and is saved with your notes until you start over. Your accusation freezes it."
+    </li>
+    <li>
+      <b>"Never guess."</b>
+      " A square counts only if the dates, the clues and the alibis leave just one thing that it could hold, once everything is read and logged. The chart says how many count, but not which. Get them all right and the star is yours, whoever you accuse. The verdict then marks each square, and choosing one shows its moment in the replay."
+    </li>
+  </ul>
 }
 
 view Keys() {
