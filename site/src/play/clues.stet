@@ -30,7 +30,9 @@ fn has_footprint(thing: Thing) -> Bool { thing.room != :hall }
 // The first step away from a thing, if it can be read.
 pub fn readable_step(thing: Thing, evening: Evening, marks: [Mark]) -> Footstep? {
   claim if result is some(step) {
-    evening.touch_on(thing)?.who == step.who
+    has_footprint(thing)
+      and owner_of(thing, evening) is some(owner)
+      and step.who == :person(owner)
       and step.away_from == thing
       and cooled(floor_material(step.place), step.age) / 4 >= 1000
   }

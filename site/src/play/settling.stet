@@ -43,15 +43,42 @@ spec fn is_way(owners: [Resident], exhibits: [Exhibit]) -> Bool {
 }
 
 fn ways_to_give(exhibits: [Exhibit]) -> List<List<Resident>> {
-  claim every owners: List<Resident> { result.has(owners) == is_way(owners, exhibits) }
+  claim every way in result { is_way(way, exhibits) }
+  claim every owners: List<Resident> {
+    if is_way(owners, exhibits) { result.has(owners) }
+  }
 
-  var ways: List<List<Resident>> = [[]]
-  for exhibit in exhibits {
-    ways =
-      ways.flat_map(way => exhibit.suspects.filter(it => not way.has(it)).map(it => way + [it]))
+  if exhibits.is_empty() { return [[]] }
+  last = exhibits.size - 1
+  shorter = ways_to_give(exhibits[..last])
+  ways = extended(shorter, exhibits[last].suspects)
+  prove every owners: List<Resident> {
+    if is_way(owners, exhibits) { ways.has(owners) }
+  } by {
+    if is_way(owners, exhibits) {
+      prove is_way(owners[..last], exhibits[..last])
+      prove shorter.has(owners[..last])
+      prove not owners[..last].has(owners[last])
+      prove owners == owners[..last] + [owners[last]]
+    }
   }
 
   ways
+}
+
+// Each way, with one more print given to each of its suspects who has none yet.
+fn extended(ways: [List<Resident>], suspects: [Resident]) -> List<List<Resident>> {
+  claim every longer in result {
+    any way in ways {
+      any suspect in suspects { not way.has(suspect) and longer == way + [suspect] }
+    }
+  }
+
+  claim every way in ways {
+    every suspect in suspects { way.has(suspect) or result.has(way + [suspect]) }
+  }
+
+  ways.flat_map(way => suspects.filter(it => not way.has(it)).map(it => way + [it]))
 }
 
 // Whether a column's prints leave no doubt that this resident let go of this thing.
@@ -72,6 +99,15 @@ fn is_forced(resident: Resident, thing: Thing, exhibits: [Exhibit]) -> Bool {
 pub data Answer { square: Square, touch: Touch, is_settled: Bool }
 
 pub fn answers_of(case: Case, marks: [Mark]) -> List<Answer> {
+  // Each answer is something that its resident really let go of. It counts only if there's no way
+  // to read its column that gives the thing to anyone else.
+  claim every answer in result {
+    spec prints = exhibits_of(case.evening, marks).filter(it => it.column == answer.square.column)
+    case.evening.touches.has(answer.touch)
+      and answer.touch.who == :person(answer.square.resident)
+      and answer.is_settled == is_forced(answer.square.resident, answer.touch.thing, prints)
+  }
+
   exhibits = exhibits_of(case.evening, marks)
   case.evening.touches.filter_map(touch => {
     :person(resident) = touch.who else return none
