@@ -55,12 +55,8 @@ fn ways_to_give(exhibits: [Exhibit]) -> List<List<Resident>> {
   prove every owners: List<Resident> {
     if is_way(owners, exhibits) { ways.has(owners) }
   } by {
-    if is_way(owners, exhibits) {
-      prove is_way(owners[..last], exhibits[..last])
-      prove shorter.has(owners[..last])
-      prove not owners[..last].has(owners[last])
-      prove owners == owners[..last] + [owners[last]]
-    }
+    // Without its last print, a way is one of the shorter ones.
+    if is_way(owners, exhibits) { prove is_way(owners[..last], exhibits[..last]) }
   }
 
   ways
