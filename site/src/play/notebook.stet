@@ -75,6 +75,16 @@ pub fn Notebook.write(edit self, entry: Entry) {
   }
 }
 
+// A belief that she has taken back leaves a notebook with nothing in it.
+pub fn Notebook.is_begun(self) -> Bool {
+  claim result
+    == ((any thing: Thing { @things.has(thing) or @footprints.has(thing) })
+      or (any quirk: Quirk { @quirks.has(quirk) })
+      or (any resident: Resident { @believed.has(resident) or @accused == resident }))
+
+  @accused is not none or @things.size + @footprints.size + @quirks.size + @believed.size > 0
+}
+
 pub fn Notebook.has_read(self, thing: Thing) -> Bool { @things.has(thing) }
 
 pub fn Notebook.clues(self, thing: Thing, case: Case, marks: [Mark]) -> Clues {

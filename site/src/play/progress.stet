@@ -6,6 +6,22 @@ import ./notebook { Notebook }
 pub data Progress { open: CaseNumber = 1, notebooks: Map<Int, Notebook> = Map() }
 Progress is Json
 
+// The cases that have a row in her list.
+pub fn Progress.begun(self) -> List<CaseNumber> {
+  claim every number: CaseNumber {
+    result.has(number) == (@notebooks.get(number) is some(notebook) and notebook.is_begun())
+  }
+
+  claim every i in 1..result.size { result[i - 1] < result[i] }
+
+  var numbers = List<CaseNumber>()
+  for number in 1..=last_case {
+    if @notebooks.get(number) is some(notebook) and notebook.is_begun() { numbers.push(number) }
+  }
+
+  numbers
+}
+
 // `lost` has the cases that start afresh, in order. Other notes may be lost too, if there's no
 // telling which case they're on, or if that case has notes already.
 pub data Salvage {
