@@ -1,7 +1,7 @@
 // Filling in the chart.
 import test_tabs { BrowserTab, css, open_tab, wait }
 import ./playing {
-  accuse, all_read, choice, fill_in, open_by_touch, open_house, open_saved, position_of,
+  accuse, all_read, choice, fill_in, open_by_touch, open_house, open_saved, position_of, press_each,
   read_things, square,
 }
 import ./rules/household { Resident }
@@ -34,16 +34,6 @@ test "a fresh chart is empty, says how many squares can be worked out, and has n
   expect tab.is_visible("Read a thing, and it can go here.") and tab.count(css(".choice")) == 0
 }
 
-// Takes the focus to a control by Tab alone, and presses it.
-fn press_by_keys(tab: BrowserTab, target: Str) {
-  for _ in 0..60 {
-    if tab.is_focused(target) { return tab.press("enter") }
-    tab.press("tab")
-  }
-
-  panic("Tab never reaches {target}")
-}
-
 test "by finger on a phone or by keys alone, things are placed, moved, replaced, kept and erased" {
   set_time_limit(5m)
   is_phone = each(true, false)
@@ -65,15 +55,6 @@ test "by finger on a phone or by keys alone, things are placed, moved, replaced,
   press_each(tab, is_phone, ["Accuse Dad", "It was Dad", "Start this one over", "Start over"])
   press_each(tab, is_phone, ["Go to the bedroom"])
   expect filled(tab) == [] and tab.count(css(".ring.footprint")) == 0
-}
-
-fn press_each(tab: BrowserTab, is_phone: Bool, targets: [Text]) {
-  for target in targets {
-    // The page's runtime ignores a press that comes straight after another in the same place.
-    wait(1s)
-    if is_phone { tab.tap(target) } else { press_by_keys(tab, target) }
-    expect not tab.overflows_horizontally(css("html, dialog, dialog ul"))
-  }
 }
 
 test "while choosing, she sees each thing's date, remarks and clues, and where it is now" {

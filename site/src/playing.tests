@@ -84,7 +84,41 @@ pub fn fill_in(tab: BrowserTab, resident: Resident, column: Column, thing: Thing
   tab.click(choice(thing))
 }
 
+pub fn fill_in_case_1(tab: BrowserTab, dads_first: Thing, junos_first: Thing) {
+  rows: List<List<Thing?>> = [
+    [none, :basin, :piano],
+    [dads_first, :dial, :radio],
+    [junos_first, :biscuit_jar, :cabinet],
+    [none, :armchair, :window_seat],
+  ]
+
+  for i, resident in Resident.all {
+    for j, column in Column.all {
+      if rows[i][j] is some(thing) { fill_in(tab, resident, column, thing) }
+    }
+  }
+}
+
 pub fn accuse(tab: BrowserTab, resident: Resident) {
   tab.click("Accuse {resident.label}")
   tab.click("It was {resident.label}")
+}
+
+// Takes the focus to a control by Tab alone, and presses it.
+fn press_by_keys(tab: BrowserTab, target: Str) {
+  for _ in 0..60 {
+    if tab.is_focused(target) { return tab.press("enter") }
+    tab.press("tab")
+  }
+
+  panic("Tab never reaches {target}")
+}
+
+pub fn press_each(tab: BrowserTab, is_phone: Bool, targets: [Text]) {
+  for target in targets {
+    // The page's runtime ignores a press that comes straight after another in the same place.
+    wait(1s)
+    if is_phone { tab.tap(target) } else { press_by_keys(tab, target) }
+    expect not tab.overflows_horizontally(css("html, dialog, dialog ul"))
+  }
 }

@@ -3,7 +3,7 @@ import json
 import test_tabs { BrowserTab, css, wait }
 import ./play/chart { Column }
 import ./playing {
-  accuse, all_read, fill_in, open_house, open_saved, read_things, saved_key, square,
+  accuse, all_read, fill_in, fill_in_case_1, open_house, open_saved, read_things, saved_key, square,
 }
 import ./rules/household { Resident }
 import ./rules/sources { Quirk }
@@ -14,21 +14,6 @@ with test_tabs
 fn stars(tab: BrowserTab) -> List<Text> { tab.texts(css(".merits .is-earned")) }
 
 fn true_square(name: Str) -> Text { css(".true-square", showing: name) }
-
-fn fill_in_case_1(tab: BrowserTab, dads_first: Thing, junos_first: Thing) {
-  rows: List<List<Thing?>> = [
-    [none, :basin, :piano],
-    [dads_first, :dial, :radio],
-    [junos_first, :biscuit_jar, :cabinet],
-    [none, :armchair, :window_seat],
-  ]
-
-  for i, resident in Resident.all {
-    for j, column in Column.all {
-      if rows[i][j] is some(thing) { fill_in(tab, resident, column, thing) }
-    }
-  }
-}
 
 test "case 1's ten settled squares earn the star, and the verdict gives all twelve" {
   set_time_limit(3m)

@@ -20,9 +20,11 @@ pub fn standing_in(case: Case, notebook: Notebook) -> Standing {
       and score.settled == truth.count(it => it.is_settled)
   }
 
-  answers = answers_of(case, Heat.of(case).marks)
+  // The answers are slow to work out, and earn no star until she has accused someone.
+  is_closed = notebook.accused is not none
+  answers = if is_closed { answers_of(case, Heat.of(case).marks) } else { [] }
   stars = Merit.all.count(merit => notebook.has_earned(merit, case, answers))
-  if notebook.accused is none { return Standing { stars, score: none } }
+  if not is_closed { return Standing { stars, score: none } }
   right = notebook.graded(answers).count(it => it.grade == :right)
   Standing { stars, score: Score { right, settled: answers.count(it => it.is_settled) } }
 }

@@ -1,5 +1,4 @@
 import ../rules/evidence { Reading }
-import ../rules/household { Resident }
 import ../rules/invent { invent_case, last_case }
 import ../rules/things { Thing }
 import ./chart { Square }

@@ -23,7 +23,13 @@ pub live heat = Heat.of(@case)
 live answers = answers_of(@case, @heat.marks)
 pub live settled_count = @answers.count(it => it.is_settled)
 
-pub live notebook = @progress.value.notebooks.get(@number) else Notebook()
+pub live begun = @progress.value.begun()
+
+pub fn notebook_on(wanted: CaseNumber) -> Notebook {
+  @progress.value.notebooks.get(wanted) else Notebook()
+}
+
+pub live notebook = notebook_on(@number)
 pub live readings = @notebook.readings(@case)
 pub live ringed = @notebook.ringed(@case, @heat.marks)
 pub live logged = @notebook.logged(@case)

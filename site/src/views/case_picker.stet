@@ -1,14 +1,30 @@
-// The name of the case, between buttons for the one before and the one after.
+// The name of the case, which opens the list, between buttons for the one before and the one after.
 import icons { Icon }
 import ../rules/invent { CaseNumber, title_of }
 import ../state/game
+import ../state/walk
+import ./case_list { CaseList }
 
 pub view CasePicker() {
+  var is_listing = false
+
   <nav aria-label="Cases">
     <Step label="Previous case" to={CaseNumber.of(game.number - 1)} icon={icons.chevron_left}/>
-    <p class="case-name"><b>"Case {game.number}"</b> " {title_of(game.number)}"</p>
+    <button
+      class="case-name"
+      aria-haspopup="dialog"
+      on.click={
+        // A dialog swallows the release of any key that's down.
+        walk.release_all()
+        @is_listing = true
+      }
+    >
+      <span><b>"Case {game.number}"</b> " {title_of(game.number)}"</span>
+      <Icon name={icons.chevron_down}/>
+    </button>
     <Step label="Next case" to={CaseNumber.of(game.number + 1)} icon={icons.chevron_right}/>
   </nav>
+  if @is_listing { <CaseList on.close={@is_listing = false}/> }
 }
 
 view Step(label: Str, to: CaseNumber?, icon: icons.Drawing) {

@@ -1,5 +1,6 @@
 // The view through the thermal camera.
 import browser
+import ../state/double_press
 import ../state/inspection
 import ../state/walk
 import ./overlays { Meter, Rings, Scale }
@@ -15,6 +16,11 @@ data Press { pointer: Int, moved: F64 = 0.0 }
 
 pub view Viewfinder() {
   var press: Press? = none
+
+  fn take_hold(event: PointerEvent) {
+    if event.button != 0 or double_press.is_second_half(event) { return }
+    @press = Press { pointer: event.id }
+  }
 
   fn move(event: PointerEvent) {
     if not event.touch { inspection.aim_at(fractions(event)) }
@@ -40,7 +46,7 @@ pub view Viewfinder() {
       role="img"
       aria-label="The thermal view of the {walk.walker.room().label}"
       on.mount={await keep_painted(element)}
-      on.pointerdown={if event.button == 0 { @press = Press { pointer: event.id } }}
+      on.pointerdown={take_hold(event)}
       on.pointermove={move(event)}
       on.pointerup={let_go(event)}
       on.pointercancel={@press = none}

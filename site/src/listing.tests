@@ -1,0 +1,233 @@
+// The list of her cases.
+import json
+import test_tabs { BrowserTab, css, open_tab, wait }
+import ./heat/heat { Heat }
+import ./play/notebook { Notebook }
+import ./play/progress { Progress }
+import ./play/settling { answers_of }
+import ./playing {
+  accuse, all_read, fill_in, fill_in_case_1, open_by_touch, open_house, open_saved, pixel_of,
+  position_of, press_each, saved_key, thermal_view,
+}
+import ./rules/invent { invent_case }
+import ./rules/space { point }
+import ./rules/things { Thing }
+
+with test_tabs
+
+const case_name = ".case-name"
+
+fn open_list(tab: BrowserTab) { tab.click(css(case_name)) }
+
+fn is_listing(tab: BrowserTab) -> Bool { tab.is_visible("Your cases") }
+
+fn listed(tab: BrowserTab) -> List<Text> { tab.texts(css(".row-link b")) }
+
+fn marked(tab: BrowserTab) -> List<Text> { tab.texts(css(".row-link[aria-current=true] b")) }
+
+// Each row in words, with its stars as they're drawn and as they're read out.
+fn rows(tab: BrowserTab) -> List<Text> {
+  (names, standings) = (tab.texts(css(".row-link")), tab.texts(css(".standing")))
+  List.filled_by(names.size, i => {
+    stars = ".case-list tbody tr:nth-child({i + 1}) .stars"
+    lit = tab.count(css("{stars} .is-earned"))
+    expect tab.name_of(css(stars)) == "{lit} of 4 stars" and tab.count(css("{stars} svg")) == 4
+    "{names[i]}: {lit}, {standings[i]}"
+  })
+}
+
+const two_cases =
+  `{"open":1,"notebooks":[[2,{"things":["radio"]}],[1,{"things":["dial"],"accused":"dad"}]]}`
+
+test "the rows are in order, hers is marked, and choosing one opens its case with its notes" {
+  set_time_limit(2m)
+  tab = open_saved(two_cases)
+  open_list(tab)
+  expect marked(tab) == ["Case 1"]
+  expect rows(tab) == [
+    "Case 1 A First Offense: 1, closed 0 of 10 right",
+    "Case 2 Something in the Walls: 0, unfinished scored once you accuse",
+  ]
+
+  tab.click("Case 2 Something in the Walls")
+  expect not is_listing(tab) and tab.texts(css(".reading b")) == ["Radio"]
+  open_list(tab)
+  expect marked(tab) == ["Case 2"]
+
+  // The whole of a row chooses it.
+  tab.point_at(css(".case-list tbody tr:first-child"), 400.0, 20.0)
+  tab.pointer_down()
+  tab.pointer_up()
+  expect not is_listing(tab) and tab.is_visible("Yes, it was Dad.")
+}
+
+test "seen from another case, a closed case's row has its verdict's stars and score" {
+  set_time_limit(3m)
+  is_right = each(true, false)
+  tab = open_saved(all_read(1))
+  if is_right {
+    fill_in_case_1(tab, :toy_chest, :towel)
+  } else {
+    fill_in_case_1(tab, :towel, :toy_chest)
+  }
+
+  accuse(tab, if is_right { :pip } else { :dad })
+  score = if is_right { "10 of 10 right" } else { "8 of 10 right" }
+  expect tab.count(css(".merits .is-earned")) == 2 and tab.texts(css("#retraced small")) == [score]
+  for _ in 0..2 { tab.click("Next case") }
+  open_list(tab)
+  expect rows(tab) == ["Case 1 A First Offense: 2, closed {score}"] and marked(tab) == []
+}
+
+fn case_5_all_but_closed() -> Text {
+  case = invent_case(5)
+  var notebook = Notebook()
+  for thing in Thing.all { notebook.write(:thing(thing)) }
+  for quirk in case.evening.quirks { notebook.write(:quirk(quirk)) }
+  for answer in answers_of(case, Heat.of(case).marks) {
+    notebook.write(:placing(answer.square, answer.touch.thing))
+  }
+
+  json.encode(Progress { open: 5, notebooks: Map.of([notebook], it => (5, it)) })
+}
+
+test "an unfinished row is the same for a right chart and a wrong one, until she accuses" {
+  set_time_limit(3m)
+  is_right = each(true, false)
+  tab = open_saved(case_5_all_but_closed())
+  if not is_right { fill_in(tab, :dad, :bang, :armchair) }
+  open_list(tab)
+  expect rows(tab) == ["Case 5 Too Good to Be True: 2, unfinished scored once you accuse"]
+  tab.click("Close")
+  accuse(tab, :dad)
+  open_list(tab)
+  standing = if is_right { "4, closed 12 of 12 right" } else { "3, closed 10 of 12 right" }
+  expect rows(tab) == ["Case 5 Too Good to Be True: {standing}"]
+}
+
+test "an open list follows another tab's notes, even when its page goes" {
+  set_time_limit(2m)
+  (first, second) = (open_saved(two_cases), open_tab("/"))
+  open_list(first)
+  second.click("Next case")
+  accuse(second, :juno)
+  expect rows(first)[1] == "Case 2 Something in the Walls: 1, closed 0 of 8 right"
+  expect marked(first) == ["Case 2"]
+
+  first.store(:local, saved_key, all_closed(11))
+  first.click("Next page")
+  expect listed(first) == ["Case 11"]
+  first.store(:local, saved_key, two_cases)
+  expect listed(first) == ["Case 1", "Case 2"]
+}
+
+fn all_closed(count: Size, open: Int = 1) -> Text {
+  notes = List.filled_by(count, i => "[{i + 1}," + `{"accused":"dad"}]`)
+  `{"open":` + "{open}" + `,"notebooks":[` + notes.join(",") + "]}"
+}
+
+test "with all 999 closed, the last row is chosen by finger on a phone, or by keys alone" {
+  set_time_limit(5m)
+  is_phone = each(true, false)
+  tab = if is_phone { open_by_touch(320, 640) } else { open_house() }
+  tab.store(:local, saved_key, all_closed(999))
+  press_each(tab, is_phone, [css(case_name), "Page 5"])
+  expect rows(tab)[8] == "Case 49 Another Warm Evening: 1, closed 0 of 5 right"
+
+  // Case 999 is Dad's doing.
+  press_each(tab, is_phone, ["Page 100"])
+  expect rows(tab).last() == "Case 999 Another Warm Evening: 1, closed 0 of 10 right"
+  press_each(tab, is_phone, ["Case 999 Another Warm Evening"])
+  expect tab.texts(css("{case_name} b")) == ["Case 999"] and tab.is_visible("Yes, it was Dad.")
+  press_each(tab, is_phone, [css(case_name)])
+  expect marked(tab) == ["Case 999"]
+  press_each(tab, is_phone, ["Close"])
+  expect not is_listing(tab)
+}
+
+test "the pages have each of the 999 cases once, and 231 of them have a star" {
+  set_time_limit(5m)
+  tab = open_saved(all_closed(999))
+  open_list(tab)
+  var names = List<Text>(), stars = 0
+  loop {
+    names.append(listed(tab))
+    stars += tab.count(css(".stars .is-earned"))
+    if tab.is_disabled("Next page") { break }
+    tab.click("Next page")
+  }
+
+  expect names == List.filled_by(999, i => "Case {i + 1}") and stars == 231
+}
+
+test "at 320 pixels, each row is large enough for a finger, and nothing is cut off" {
+  set_time_limit(2m)
+  tab = open_saved(
+    all_closed(999, open: each(1, 555)).replace(`[3,{"accused":"dad"`, `[3,{"believed":["dad"]`)
+  )
+  tab.resize(320, 640)
+  open_list(tab)
+  wait(1s)
+  expect not tab.overflows_horizontally(css("html, .case-list, .case-list :is(div, nav, td)"))
+  boxes = tab.bounding_boxes(css(".case-list :is(tbody tr, button)"))
+  expect boxes.all(it => it.height >= 44.0 and it.x >= 0.0 and it.x + it.width <= 320.0)
+  expect tab.bounding_box("Next page").y + 44.0 <= 640.0 and tab.bounding_box("Close").y >= 0.0
+}
+
+test "opening the list stops a walk, no key moves her from it, and Escape closes it" {
+  set_time_limit(2m)
+  tab = open_saved(all_closed(11, open: 12))
+  tab.key_down("w")
+  open_list(tab)
+  start = position_of(tab)
+  tab.key_up("w")
+
+  // This button can't be pressed again, since there's no third page.
+  tab.press_in("Next page", "enter")
+  tab.key_down("s")
+  wait(1s)
+  tab.key_up("s")
+  tab.press("escape")
+  wait(1s)
+  expect position_of(tab) == start and not is_listing(tab) and tab.is_focused(css(case_name))
+}
+
+fn progress_in(tab: BrowserTab) -> Progress {
+  json.decode<Progress>(tab.stored(:local, saved_key) else panic("she has notes"))
+}
+
+test "looking and choosing change no notes, even if a double click's second half is on the house" {
+  set_time_limit(3m)
+  tab = open_saved(all_closed(10).replace(`"accused":"dad"`, `"things":["radio"]`))
+  (before, start) = (progress_in(tab), tab.bounding_box(css(".you")))
+  for number in 1..=10 {
+    wait(1s)
+    tab.double_click(css(case_name))
+    wait(1s)
+    tab.double_click(css(".case-list tbody tr:nth-child({number}) .row-link"))
+    expect progress_in(tab) == Progress { ..before, open: number }
+    expect tab.bounding_box(css(".you")) == start
+  }
+}
+
+test "a double tap on the row over a hot pipe doesn't log it, though a later tap does" {
+  set_time_limit(2m)
+  tab = open_by_touch(360, 740)
+  tab.store(:local, saved_key, all_closed(10).replace(`"accused":"dad"`, `"things":["radio"]`))
+  before = progress_in(tab).notebooks
+  picture = tab.bounding_box(css(thermal_view))
+  (x, y) = pixel_of(tab, :hall, point(520, 525))
+  open_list(tab)
+  wait(1s)
+  list = tab.bounding_box(css(".case-list"))
+  tab.finger_down(css(".case-list"), picture.x + x - list.x, picture.y + y - list.y)
+  tab.finger_up()
+  for pause in [200ms, 1s] {
+    wait(pause)
+    expect not is_listing(tab) and progress_in(tab).notebooks == before
+    tab.finger_down(css(thermal_view), x, y)
+    tab.finger_up()
+  }
+
+  expect tab.count(css(".quirk.is-logged")) == 1
+}
