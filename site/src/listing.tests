@@ -7,7 +7,7 @@ import ./play/progress { Progress }
 import ./play/settling { answers_of }
 import ./playing {
   accuse, all_read, fill_in, fill_in_case_1, open_by_touch, open_house, open_saved, pixel_of,
-  position_of, press_each, saved_key, thermal_view,
+  position_of, press_each, read_things, saved_key, thermal_view,
 }
 import ./rules/invent { invent_case }
 import ./rules/space { point }
@@ -34,6 +34,96 @@ fn rows(tab: BrowserTab) -> List<Text> {
     expect tab.name_of(css(stars)) == "{lit} of 4 stars" and tab.count(css("{stars} svg")) == 4
     "{names[i]}: {lit}, {standings[i]}"
   })
+}
+
+fn enter(tab: BrowserTab, typed: Str) {
+  tab.type("Case number", typed)
+  tab.press_in("Case number", "enter")
+}
+
+fn go_to(tab: BrowserTab, typed: Str) {
+  open_list(tab)
+  enter(tab, typed)
+}
+
+test "a case that's opened by its number has no row until she reads something" {
+  set_time_limit(2m)
+  tab = open_house()
+  open_list(tab)
+  expect tab.is_visible("You haven't begun a case yet.")
+  enter(tab, "49")
+  expect not is_listing(tab) and tab.texts(css(case_name)) == ["Case 49 Another Warm Evening"]
+  tab.reload()
+  expect tab.texts(css(case_name)) == ["Case 49 Another Warm Evening"]
+  open_list(tab)
+  expect tab.is_visible("You haven't begun a case yet.") and rows(tab) == []
+  tab.click("Close")
+  read_things(tab, [:dial])
+  open_list(tab)
+  expect rows(tab) == ["Case 49 Another Warm Evening: 0, unfinished scored once you accuse"]
+  expect marked(tab) == ["Case 49"] and not tab.is_visible("You haven't begun a case yet.")
+}
+
+test "anything but a case's number is refused, and typing never walks, turns or reads" {
+  set_time_limit(3m)
+  tab = open_house()
+
+  // This drags the dial into the middle, where an E that got out would read it.
+  tab.point_at(css(thermal_view), 600.0, 200.0)
+  tab.pointer_down()
+  tab.point_at(css(thermal_view), 715.0, 283.0)
+  tab.pointer_up()
+  start = position_of(tab)
+  for typed in ["0", "1000", "-3", "4.5", "1e2", "wasde", ""] {
+    tab.press_in(css(case_name), "enter")
+    tab.focus("Case number")
+    for key in typed.chars {
+      tab.key_down("{key}")
+      wait(200ms)
+      tab.key_up("{key}")
+    }
+
+    expect tab.value("Case number") == typed and not tab.is_visible("Cases go from 1 to 999.")
+    tab.press("enter")
+    expect is_listing(tab) and tab.is_visible("Cases go from 1 to 999.")
+    tab.press("escape")
+    expect tab.texts(css("{case_name} b")) == ["Case 1"] and position_of(tab) == start
+    expect tab.stored(:local, saved_key) is none
+  }
+
+  tab.press("e")
+  expect tab.texts(css(".reading b")) == ["Thermostat dial"]
+  go_to(tab, " 007 ")
+  expect tab.texts(css("{case_name} b")) == ["Case 7"]
+  open_list(tab)
+  tab.type("Case number", "999")
+  tab.click("Go")
+  expect tab.texts(css("{case_name} b")) == ["Case 999"] and not is_listing(tab)
+}
+
+test "a belief that's taken back leaves no row, and nor does a case that's started over" {
+  set_time_limit(3m)
+  tab = open_house()
+  for number in [100, 2, 10] {
+    go_to(tab, "{number}")
+    read_things(tab, [:dial])
+  }
+
+  go_to(tab, "3")
+  tab.click("Believe Gran")
+  open_list(tab)
+  expect listed(tab) == ["Case 2", "Case 3", "Case 10", "Case 100"]
+  tab.click("Close")
+  tab.click("Believe Gran")
+  open_list(tab)
+  expect listed(tab) == ["Case 2", "Case 10", "Case 100"]
+
+  enter(tab, "10")
+  accuse(tab, :gran)
+  tab.click("Start this one over")
+  tab.click("Start over")
+  open_list(tab)
+  expect listed(tab) == ["Case 2", "Case 100"]
 }
 
 const two_cases =
@@ -166,10 +256,10 @@ test "at 320 pixels, each row is large enough for a finger, and nothing is cut o
     all_closed(999, open: each(1, 555)).replace(`[3,{"accused":"dad"`, `[3,{"believed":["dad"]`)
   )
   tab.resize(320, 640)
-  open_list(tab)
+  go_to(tab, "0")
   wait(1s)
-  expect not tab.overflows_horizontally(css("html, .case-list, .case-list :is(div, nav, td)"))
-  boxes = tab.bounding_boxes(css(".case-list :is(tbody tr, button)"))
+  expect not tab.overflows_horizontally(css("html, .case-list, .case-list :is(div, form, nav, td)"))
+  boxes = tab.bounding_boxes(css(".case-list :is(tbody tr, button, input)"))
   expect boxes.all(it => it.height >= 44.0 and it.x >= 0.0 and it.x + it.width <= 320.0)
   expect tab.bounding_box("Next page").y + 44.0 <= 640.0 and tab.bounding_box("Close").y >= 0.0
 }

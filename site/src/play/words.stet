@@ -1,8 +1,10 @@
-// How times, temperatures and alibis are put into words.
+// How times, temperatures and alibis are put into words, and how a case's number is read.
+import unicode
 import ../rules/cooling { Period, degree }
 import ../rules/evening { Alibi, Evening }
 import ../rules/evidence { Reading, a_sure_reading_has_the_true_age, reading_of }
 import ../rules/household { Resident, pair_of }
+import ../rules/invent { CaseNumber }
 import ../rules/sources { Quirk }
 import ../rules/things { Pastime, Thing }
 import ./chart { Square }
@@ -122,4 +124,9 @@ pub fn advice(readings: [Reading]) -> Text {
   }
 
   "The bang was {span(dial)}. Three alibis have a print from just then. One doesn't."
+}
+
+// Only digits will do, apart from the spaces round them.
+pub fn case_number_in(typed: Str) -> CaseNumber? {
+  CaseNumber.of(try unicode.trim(typed).parse_digits(10))
 }

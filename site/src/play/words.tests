@@ -30,3 +30,32 @@ test "a card tells the cat from a person, and a seat from a handle" {
   expect shapes
     == ["A round patch with a tail", "The shape of someone sitting", "The print of a hand"]
 }
+
+test "each case's number is read, whatever spaces are round it and zeros before it" {
+  number = each(1..=999)
+  for typed in ["{number}", " 00{number} ", "\u{a0}{"0".repeat(40)}{number}\u{3000}"] {
+    expect case_number_in(typed) == number
+  }
+}
+
+test "nothing else is a case's number" {
+  typed = each(
+    "",
+    " ",
+    "0",
+    "000",
+    "1000",
+    "-3",
+    "+3",
+    "4.5",
+    "4.",
+    "1e2",
+    "0x1",
+    "1 2",
+    "1_0",
+    "wasde",
+    "7a",
+    "18446744073709551617",
+  )
+  expect case_number_in(typed) is none
+}

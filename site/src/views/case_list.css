@@ -5,6 +5,10 @@ header button { min-height: 44px; }
 h2 { margin: 0; outline: none; font: 600 1.5rem var(--font-heading); }
 .nothing-yet { padding-block: 8px; }
 
+form { display: grid; grid-template-columns: auto minmax(0, 1fr) auto; gap: 4px 8px; align-items: center; margin: 0; }
+form :is(input, button) { width: 100%; min-width: 56px; height: 44px; }
+form p { grid-column: 1 / -1; margin: 0; color: var(--warm); font-size: 0.82rem; }
+
 .case-list :global(table) { width: 100%; table-layout: fixed; }
 .case-list :global(:is(th, td)) { min-width: 0; padding: 2px 0; }
 .case-list :global(:is(th, td):last-child) { width: 9.25rem; }
@@ -21,3 +25,8 @@ h2 { margin: 0; outline: none; font: 600 1.5rem var(--font-heading); }
 /* The pages' buttons share one line, even on a narrow phone. */
 .case-list :global(nav) { flex-wrap: nowrap; gap: 0; justify-content: center; }
 .case-list :global(nav > *) { flex: 0 1 44px; min-width: 0; height: 44px; padding: 0; line-height: 44px; text-align: center; }
+
+/* A short window would leave no room for the rows, so there the whole list scrolls. */
+@media (height < 480px) {
+  .case-list > :global(*) { flex: none; }
+}

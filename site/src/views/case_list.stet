@@ -6,7 +6,8 @@ import extra/data_table/pagination { Pagination }
 import widgets/dialog
 import ../play/notebook { Merit }
 import ../play/standing { standing_in }
-import ../rules/invent { CaseNumber, invent_case, title_of }
+import ../play/words { case_number_in }
+import ../rules/invent { CaseNumber, invent_case, last_case, title_of }
 import ../state/double_press
 import ../state/game
 
@@ -27,12 +28,36 @@ pub view CaseList(on.close) {
       <h2 id="case-list" tabindex="-1" autofocus>"Your cases"</h2>
       <button class="ghost" on.click={on.close()}>"Close"</button>
     </header>
+    <NumberBox on.choose={go_to(value)}/>
     if game.begun.is_empty() {
       <p class="nothing-yet">"You haven't begun a case yet."</p>
     } else {
       <Rows on.choose={go_to(value)}/>
     }
   </dialog.Dialog>
+}
+
+view NumberBox(on.choose: CaseNumber) {
+  var typed = ""
+  var is_refused = false
+
+  fn enter() {
+    if case_number_in(@typed) is some(number) { on.choose(number) } else { @is_refused = true }
+  }
+
+  <form on.submit={enter()}>
+    <label for="case-number">"Case number"</label>
+    <input
+      id="case-number"
+      inputmode="numeric"
+      autocomplete="off"
+      aria-invalid={@is_refused}
+      value={edit @typed}
+      on.input={@is_refused = false}
+    />
+    <button>"Go"</button>
+    if @is_refused { <p role="alert">"Cases go from 1 to {last_case}."</p> }
+  </form>
 }
 
 view Rows(on.choose: CaseNumber) {
