@@ -321,3 +321,13 @@ test "a double tap on the row over a hot pipe doesn't log it, though a later tap
 
   expect tab.count(css(".quirk.is-logged")) == 1
 }
+
+test "the help says how to open the list" {
+  set_time_limit(2m)
+  tab = open_house()
+  tab.click("How to play")
+  expect tab.has_text(
+    css(".help"),
+    "Press the case's name, at the top of the page, to open “Your cases”.",
+  )
+}

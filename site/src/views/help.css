@@ -3,6 +3,7 @@ h2 { margin: 0; outline: none; font: 600 1.5rem var(--font-heading); }
 h3 { margin: 0; font: 600 1.1rem var(--font-heading); }
 ol, ul { display: grid; gap: 6px; margin: 12px 0; padding-left: 1.3em; font-size: 0.9rem; line-height: 1.4; }
 li { margin: 0; }
+.your-cases { margin: 12px 0; font-size: 0.9rem; line-height: 1.4; }
 b { color: var(--warm); }
 
 .reference { display: flex; flex-wrap: wrap; gap: 12px 24px; align-items: center; margin-bottom: 14px; }

@@ -24,6 +24,7 @@ pub view Help() {
       <h2 tabindex="-1" autofocus>"How to play"</h2>
       <Steps/>
       <Retracing/>
+      <YourCases/>
       <div class="reference">
         <Curves reading={none}/>
         <Keys/>
@@ -74,6 +75,13 @@ view Retracing() {
       " A square counts only if the dates, the clues and the alibis leave just one thing that it could hold, once everything is read and logged. The chart says how many count, but not which. Get them all right and the star is yours, whoever you accuse. The verdict then marks each square, and choosing one shows its moment in the replay."
     </li>
   </ul>
+}
+
+view YourCases() {
+  <h3>"Find your cases"</h3>
+  <p class="your-cases">
+    "Press the case's name, at the top of the page, to open “Your cases”. It lists each case that you've begun, with your stars so far, and your chart's score once you've accused someone. Choose a row to go back to that case, or enter any number from 1 to 999."
+  </p>
 }
 
 view Keys() {
