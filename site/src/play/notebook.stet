@@ -187,6 +187,19 @@ pub fn Notebook.has_earned(self, merit: Merit, case: Case, answers: [Answer]) ->
   }
 }
 
+// The list shows an unfinished case's stars, so none of them may depend on what's in its chart.
+pub proof fn no_star_gives_a_square_away(
+  notebook: Notebook,
+  chart: Chart,
+  merit: Merit,
+  case: Case,
+  answers: [Answer],
+) {
+  require notebook.accused is none
+  claim Notebook { ..notebook, chart }.has_earned(merit, case, answers)
+    == notebook.has_earned(merit, case, answers)
+}
+
 fn Notebook.has_dated(self, thing: Thing, case: Case) -> Bool {
   @has_read(thing) and not reading_of(case.evening, thing, @logged(case)).is_doubtful()
 }

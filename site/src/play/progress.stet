@@ -6,6 +6,13 @@ import ./notebook { Notebook }
 pub data Progress { open: CaseNumber = 1, notebooks: Map<Int, Notebook> = Map() }
 Progress is Json
 
+pub fn Progress.open_case(edit self, number: CaseNumber) {
+  // Going to a case changes none of her notes, and begins none.
+  claim @open == number and identical(@notebooks, old @notebooks)
+
+  @open = number
+}
+
 // The cases that have a row in her list.
 pub fn Progress.begun(self) -> List<CaseNumber> {
   claim every number: CaseNumber {
@@ -16,6 +23,11 @@ pub fn Progress.begun(self) -> List<CaseNumber> {
 
   var numbers = List<CaseNumber>()
   for number in 1..=last_case {
+    invariant every earlier: CaseNumber {
+      numbers.has(earlier)
+        == (earlier < number and @notebooks.get(earlier) is some(notes) and notes.is_begun())
+    }
+
     if @notebooks.get(number) is some(notebook) and notebook.is_begun() { numbers.push(number) }
   }
 

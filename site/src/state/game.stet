@@ -45,7 +45,7 @@ pub fn write(entry: Entry) {
   @progress.change(it => it.notebooks.get_or_insert(open, Notebook()).write(entry))
 }
 
-pub fn open_case(next: CaseNumber) { @progress.change(it => it.open = next) }
+pub fn open_case(next: CaseNumber) { @progress.change(it => it.open_case(next)) }
 
 pub fn start_over() {
   open = @number

@@ -23,7 +23,12 @@ pub view CaseList(on.close) {
     on.close()
   }
 
-  <dialog.Dialog class="case-list" aria-labelledby="case-list" on.close={on.close()} on.pointerup={double_press.begin(event)}>
+  <dialog.Dialog
+    class="case-list"
+    aria-labelledby="case-list"
+    on.close={on.close()}
+    on.pointerup={double_press.begin(event)}
+  >
     <header>
       <h2 id="case-list" tabindex="-1" autofocus>"Your cases"</h2>
       <button class="ghost" on.click={on.close()}>"Close"</button>
