@@ -53,6 +53,30 @@ pub fn open_by_touch(width: Int, height: Int) -> BrowserTab {
   tab
 }
 
+// This is in pixels from the window's corner, as are the places that `press_at` takes.
+pub fn middle_in_window(tab: BrowserTab, target: Str) -> (F64, F64) {
+  box = tab.bounding_box(target)
+  (box.x + box.width / 2.0, box.y + box.height / 2.0)
+}
+
+pub type Pointer = mouse | finger
+
+// Presses whatever is at a place in the window.
+pub fn press_at(tab: BrowserTab, pointer: Pointer, place: (F64, F64), held_for: Duration = 0s) {
+  page = tab.bounding_box(css("html"))
+  (x, y) = (place.0 - page.x, place.1 - page.y)
+  if pointer == :finger {
+    tab.finger_down(css("html"), x, y)
+    wait(held_for)
+    tab.finger_up()
+  } else {
+    tab.point_at(css("html"), x, y)
+    tab.pointer_down()
+    wait(held_for)
+    tab.pointer_up()
+  }
+}
+
 // Where a place is in the picture, in pixels, just after she has been sent to a room.
 pub fn pixel_of(tab: BrowserTab, room: Room, place: Point) -> (F64, F64) {
   var walker = Walker()
