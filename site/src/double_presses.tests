@@ -1,7 +1,10 @@
 // The second half of a press that closes a dialog, which does nothing. test/slow_phone.py tries it
 // on a slow page.
-import test_tabs { css, wait }
-import ./playing { choice, click_place, open_saved, position_of, square }
+import test_tabs { BrowserTab, css, wait }
+import ./playing {
+  Pointer, choice, click_place, middle_in_window, open_saved, position_of, press_at, saved_key,
+  square,
+}
 import ./rules/space { point }
 import ./rules/things { Thing }
 
@@ -42,4 +45,117 @@ test "a double click on “Start over” leaves a case with no notes" {
   expect tab.is_visible("0 of 3") and position_of(tab) == start
   tab.click(css(".case-name"))
   expect tab.is_visible("You haven't begun a case yet.")
+}
+
+// What's saved, where she is, and all that the page says apart from the crosshair's figures.
+fn state_of(tab: BrowserTab) -> List<Text> {
+  place = if tab.count(css(".you")) == 0 { none } else { position_of(tab) }
+  [tab.stored(:local, saved_key) else "", place else ""]
+    + tab.texts(css(".case-name, .finding, .controls, .notebook, dialog, :focus:not(main)"))
+}
+
+fn press_twice(tab: BrowserTab, pointer: Pointer, place: (F64, F64)) {
+  wait(1s)
+  press_at(tab, pointer, place)
+  wait(200ms)
+  expect tab.count(css("dialog")) == 0
+  after_one = state_of(tab)
+  press_at(tab, pointer, place)
+  wait(1s)
+  expect (place, state_of(tab)) == (place, after_one)
+}
+
+test "whichever button closes whichever dialog, a second press adds nothing to the first" {
+  set_time_limit(5m)
+  pointer = each(Pointer.mouse, :finger)
+  tab = open_saved(ten_read)
+  ways: List<(Text, Text)> = [
+    (square(:gran, :before), choice(:armchair)),
+    (square(:gran, :before), "Cancel"),
+    (square(:gran, :before), "Empty this square"),
+    (css(".case-name"), css(".row-link")),
+    (css(".case-name"), "Close"),
+    ("How to play", "Back to the house"),
+    ("Accuse Dad", "Keep looking"),
+    ("Accuse Dad", "It was Dad"),
+    ("Start this one over", "Keep them"),
+    ("Start this one over", "Start over"),
+  ]
+
+  for (opener, closer) in ways {
+    tab.click(opener)
+    tab.focus(closer)
+    press_twice(tab, pointer, middle_in_window(tab, closer))
+  }
+}
+
+test "whatever is under a press that closes a dialog from outside, a second press leaves it alone" {
+  set_time_limit(5m)
+  pointer = each(Pointer.mouse, :finger)
+  tab = open_saved(`{"open":1}`)
+  tab.resize(1920, 1080)
+  controls = [
+    "Read the thermostat dial",
+    "Go to the kitchen",
+    "Next case",
+    "Believe Pip",
+    "Accuse Pip",
+  ]
+  for place in [(500.0, 800.0)] + controls.map(it => middle_in_window(tab, it)) {
+    tab.click(css(".case-name"))
+    press_twice(tab, pointer, place)
+  }
+
+  tab.store(:local, saved_key, closed)
+  slider = tab.bounding_box("Time")
+  tab.click(css(".case-name"))
+  press_twice(tab, pointer, (slider.x + 200.0, slider.y + slider.height / 2.0))
+  expect tab.value("Time") == "0"
+}
+
+data Second { pause: Duration, across: F64 = 0.0, down: F64 = 0.0, held_for: Duration = 0s }
+
+test "a press is the second half just if it begins within half a second and 30 pixels of the first" {
+  set_time_limit(5m)
+  pointer = each(Pointer.mouse, :finger)
+  tab = open_saved(none)
+  (start, x, y) = (position_of(tab), 500.0, 520.0)
+  seconds = [
+    (Second { pause: 480ms }, true),
+    (Second { pause: 520ms }, false),
+    (Second { pause: 300ms, held_for: 300ms }, true),
+    (Second { pause: 100ms, across: 29.0 }, true),
+    (Second { pause: 100ms, across: -31.0 }, false),
+    (Second { pause: 100ms, across: 20.0, down: -20.0 }, true),
+    (Second { pause: 100ms, across: 23.0, down: 23.0 }, false),
+  ]
+
+  // This spot is outside the list, and on the floor.
+  for (second, is_second_half) in seconds {
+    tab.reload()
+    tab.click(css(".case-name"))
+    wait(1s)
+    press_at(tab, pointer, (x, y))
+    wait(second.pause)
+    press_at(tab, pointer, (x + second.across, y + second.down), held_for: second.held_for)
+    expect (second, position_of(tab) == start) == (second, is_second_half)
+  }
+}
+
+test "a press that leaves its dialog open has no second half, and a key is never one" {
+  set_time_limit(2m)
+  tab = open_saved(none)
+  tab.click("How to play")
+  wait(1s)
+  press_at(tab, :mouse, (520.0, 520.0))
+  tab.press("escape")
+  start = position_of(tab)
+  press_at(tab, :mouse, (520.0, 520.0))
+  expect position_of(tab) != start
+
+  tab.click("How to play")
+  wait(1s)
+  tab.double_click("Back to the house")
+  tab.press_in("Believe Pip", "space")
+  expect tab.is_checked("Believe Pip")
 }

@@ -63,14 +63,15 @@ pub type Pointer = mouse | finger
 
 // Presses whatever is at a place in the window.
 pub fn press_at(tab: BrowserTab, pointer: Pointer, place: (F64, F64), held_for: Duration = 0s) {
-  page = tab.bounding_box(css("html"))
-  (x, y) = (place.0 - page.x, place.1 - page.y)
+  front = css(if tab.count(css("dialog")) == 0 { "html" } else { "dialog" })
+  corner = tab.bounding_box(front)
+  (x, y) = (place.0 - corner.x, place.1 - corner.y)
   if pointer == :finger {
-    tab.finger_down(css("html"), x, y)
+    tab.finger_down(front, x, y)
     wait(held_for)
     tab.finger_up()
   } else {
-    tab.point_at(css("html"), x, y)
+    tab.point_at(front, x, y)
     tab.pointer_down()
     wait(held_for)
     tab.pointer_up()
