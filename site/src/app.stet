@@ -2,6 +2,7 @@ import widgets/dialog
 import widgets/toasts
 import ./state/game
 import ./state/inspection
+import ./state/presses
 import ./state/walk
 import ./views/case_picker { CasePicker }
 import ./views/help { Help }
@@ -26,7 +27,13 @@ view Page() {
     if game.salvaged?.notice() is some(notice) { toasts.show(notice, kind: :warning, duration: 0s) }
   }
 
-  <main class="page dark" on.keydown={press(event)} on.keyup={walk.release(event)}>
+  <main
+    class="page dark"
+    on.pointerdown={presses.land(event)}
+    on.pointerup={presses.lift(event)}
+    on.keydown={press(event)}
+    on.keyup={walk.release(event)}
+  >
     <header>
       <h1>"The House in " <span>"Heat"</span></h1>
       <CasePicker/>

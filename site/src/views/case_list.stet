@@ -8,7 +8,6 @@ import ../play/notebook { Merit }
 import ../play/standing { standing_in }
 import ../play/words { case_number_in }
 import ../rules/invent { CaseNumber, invent_case, last_case, title_of }
-import ../state/double_press
 import ../state/game
 
 // A row's stars need its whole case to be invented, so that's done only for the page that shows.
@@ -23,12 +22,7 @@ pub view CaseList(on.close) {
     on.close()
   }
 
-  <dialog.Dialog
-    class="case-list"
-    aria-labelledby="case-list"
-    on.close={on.close()}
-    on.pointerup={double_press.begin(event)}
-  >
+  <dialog.Dialog class="case-list" aria-labelledby="case-list" on.close={on.close()}>
     <header>
       <h2 id="case-list" tabindex="-1" autofocus>"Your cases"</h2>
       <button class="ghost" on.click={on.close()}>"Close"</button>

@@ -5,6 +5,7 @@ import ../play/playback { caption_of, glows_at }
 import ../play/words { clock }
 import ../rules/cooling { story_length }
 import ../state/game
+import ../state/presses
 import ../state/replay
 import ./backdrop
 import ./glows { draw_heat }
@@ -46,6 +47,9 @@ fn keep_painted(canvas: HTMLCanvasElement) {
 }
 
 view Controls() {
+  // A finger moves the slider as it lands, with no click to drop.
+  var is_stray_finger_down = false
+
   seconds = replay.seconds
   time = if seconds == 0 { "now" } else { "{clock(seconds)} ago" }
 
@@ -64,7 +68,9 @@ view Controls() {
       min="0"
       max={story_length}
       value={story_length - seconds}
-      on.input={replay.seek(story_length - value)}
+      on.pointerdown={@is_stray_finger_down = event.touch and presses.is_second_half(event)}
+      on.pointerleave={@is_stray_finger_down = false}
+      on.input={if not @is_stray_finger_down { replay.seek(story_length - value) }}
     />
     <span class="time">{time}</span>
     <button class="small" on.click={replay.play_the_bang()}>"Show me the bang"</button>

@@ -1,7 +1,7 @@
 // The view through the thermal camera.
 import browser
-import ../state/double_press
 import ../state/inspection
+import ../state/presses
 import ../state/walk
 import ./overlays { Meter, Rings, Scale }
 import ./screen { keep_painted }
@@ -18,7 +18,7 @@ pub view Viewfinder() {
   var press: Press? = none
 
   fn take_hold(event: PointerEvent) {
-    if event.button != 0 or double_press.is_second_half(event) { return }
+    if event.button != 0 or presses.is_second_half(event) { return }
     @press = Press { pointer: event.id }
   }
 
