@@ -1,7 +1,9 @@
 // What happens when the player picks something out of the thermal view.
 import ../house/tracks { Footstep }
 import ../picture/camera { Camera }
-import ../play/sight { close_up, close_up_of_step, footprints_in, sighting_at, targets_in }
+import ../play/sight {
+  Sighting, Subject, close_up, close_up_of_step, footprints_in, sighting_at, targets_in,
+}
 import ../rules/sources { Quirk }
 import ../rules/things { Thing }
 import ./fingers
@@ -22,15 +24,19 @@ pub var aim = middle
 pub live targets = targets_in(walk.camera)
 pub live footprints = footprints_in(walk.camera, game.ringed)
 
-pub live sighting = sighting_at(
-  walk.camera,
-  @aim.0,
-  @aim.1,
-  game.heat,
-  game.unlogged,
-  game.logged,
-  ringed: game.ringed,
-)
+pub live sighting = seen_at(@aim)
+
+fn seen_at(place: (F64, F64)) -> Sighting? {
+  sighting_at(
+    walk.camera,
+    place.0,
+    place.1,
+    game.heat,
+    game.unlogged,
+    game.logged,
+    ringed: game.ringed,
+  )
+}
 
 pub fn aim_at(place: (F64, F64)) { @aim = place }
 
@@ -61,23 +67,29 @@ pub fn read_footprint(thing: Thing) {
   @latest = Finding { topic: :footprint(thing), camera: close_up_of_step(step) }
 }
 
-fn log_quirk(quirk: Quirk) {
-  game.write(:quirk(quirk))
+// What's at a place in the picture, and a camera that's pointed at it.
+pub data Spot { subject: Subject, camera: Camera }
+
+pub fn spot_at(place: (F64, F64)) -> Spot {
   eye = walk.camera.eye
-  @latest = Finding {
-    topic: :quirk(quirk),
-    camera: Camera.aimed(eye, eye + walk.camera.ray(@aim.0, @aim.1), 0.9),
+  Spot {
+    subject: seen_at(place)?.subject else :nothing,
+    camera: Camera.aimed(eye, eye + walk.camera.ray(place.0, place.1), 0.9),
   }
 }
 
 // Acts on whatever is in the crosshair.
-pub fn pick() {
+pub fn pick() { act_on(spot_at(@aim)) }
+
+pub fn act_on(spot: Spot) {
   if fingers.is_pinching { return }
-  seen = @sighting else return
-  match seen.subject {
+  match spot.subject {
     :thing(thing) => read_thing(thing)
     :footprint(thing) => read_footprint(thing)
-    :quirk(quirk) => log_quirk(quirk)
+    :quirk(quirk) => {
+      game.write(:quirk(quirk))
+      @latest = Finding { topic: :quirk(quirk), camera: spot.camera }
+    }
     :floor(place) => walk.go_to(place)
     :nothing => {}
   }

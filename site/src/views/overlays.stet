@@ -3,6 +3,7 @@ import ../picture/ironbow { stops }
 import ../play/words { capitalized, degrees }
 import ../state/game
 import ../state/inspection
+import ../state/presses
 
 fn percent(fraction: F64) -> F64 { (fraction * 100.0).round_to(2) }
 
@@ -37,6 +38,7 @@ pub view Rings() {
       aria-label="Read the {target.thing.label}"
       style.left="{percent(target.x)}%"
       style.top="{percent(target.y)}%"
+      on.pointerdown={presses.settle_tap(event, :read(target.thing))}
       on.click={inspection.read_thing(target.thing)}
     >
       <span>{target.thing.label}</span>
@@ -50,6 +52,7 @@ pub view Rings() {
       aria-label="Read the footprint by the {target.thing.label}"
       style.left="{percent(target.x)}%"
       style.top="{percent(target.y)}%"
+      on.pointerdown={presses.settle_tap(event, :read_footprint(target.thing))}
       on.click={inspection.read_footprint(target.thing)}
     >
       <span>"footprint"</span>

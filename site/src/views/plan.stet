@@ -1,5 +1,6 @@
 // The plan of the house, which shows where she is and sends her to other rooms.
 import ../rules/rooms { Room, house_depth, house_width }
+import ../state/presses
 import ../state/walk
 
 fn percent(part: F64, whole: Int) -> F64 { (part * 100.0 / F64(whole)).round_to(2) }
@@ -15,6 +16,7 @@ pub view Plan() {
         style.top="{percent(F64(room.north), house_depth)}%"
         style.width="{percent(F64(room.east - room.west), house_width)}%"
         style.height="{percent(F64(room.south - room.north), house_depth)}%"
+        on.pointerdown={presses.settle_tap(event, :go_to(room))}
         on.click={walk.go_to_room(room)}
       >
         if room == :bathroom { "bath" } else { {room.label} }

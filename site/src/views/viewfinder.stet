@@ -12,14 +12,18 @@ const click_slack = 6.0
 // Radians turned by a drag right across the picture.
 const drag_turn = 1.8
 
-data Press { pointer: Int, moved: F64 = 0.0 }
+// A finger or a pen acts on the spot that it landed on, and the mouse on the one in its crosshair.
+data Press { pointer: Int, touched: inspection.Spot?, moved: F64 = 0.0 }
 
 pub view Viewfinder() {
   var press: Press? = none
 
   fn take_hold(event: PointerEvent) {
+    // A tap here acts as it lifts, which leaves nothing for its click to do.
+    presses.settle_tap(event, :nothing)
     if event.button != 0 or presses.is_second_half(event) { return }
-    @press = Press { pointer: event.id }
+    touched = if presses.is_tap(event) { some(inspection.spot_at(fractions(event))) } else { none }
+    @press = Press { pointer: event.id, touched }
   }
 
   fn move(event: PointerEvent) {
@@ -38,7 +42,7 @@ pub view Viewfinder() {
     @press = none
     if held.moved >= click_slack { return }
     inspection.aim_at(fractions(event))
-    inspection.pick()
+    if held.touched is some(spot) { inspection.act_on(spot) } else { inspection.pick() }
   }
 
   <div id="viewfinder" class="viewfinder" on.pointerleave={inspection.aim_ahead()}>
