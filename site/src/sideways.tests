@@ -1,6 +1,8 @@
 // A phone on its side.
 import test_tabs { BrowserTab, css, wait }
-import ./playing { middle_in_window, open_by_touch, position_of, press_at, thermal_view }
+import ./play/words { capitalized }
+import ./playing { accuse, middle_in_window, open_by_touch, position_of, press_at, thermal_view }
+import ./rules/rooms { Room }
 
 with test_tabs
 
@@ -39,4 +41,65 @@ test "by finger alone, she reads two things, swipes to Dad's statement and accus
   for label in ["Accuse Dad", "It was Dad"] { tap_in_view(tab, label, height) }
   expect tab.is_visible("Yes, it was Dad.") and not tab.overflows_horizontally(css("html"))
   expect tab.bounding_box(css("#replay")).height <= tallest
+}
+
+fn fits(tab: BrowserTab, picture: Str, width: Int, height: Int) -> Bool {
+  tab.resize(width, height)
+  box = tab.bounding_box(css(picture))
+  F64(height) * 0.5 <= box.height <= F64(height) * 0.8
+    and (box.width - box.height * 1.6).abs() < 1.0
+    and box.x >= 0.0
+    and box.x + box.width <= F64(width)
+    and not tab.overflows_horizontally(css("html, .viewfinder"))
+}
+
+// These include both sides of each width where the layout changes.
+test "on any phone on its side, both pictures are whole, unstretched and at most four fifths as tall" {
+  set_time_limit(5m)
+  tab = open_by_touch(844, 390)
+  for picture in [thermal_view, "#replay"] {
+    if picture == "#replay" { accuse(tab, :dad) }
+    for width in [568, 639, 640, 759, 760, 932, 999, 1000, 1100] {
+      for height in [280, 333, 412, 540] {
+        if height * 3 > width * 2 { continue }
+        expect (picture, width, height, fits(tab, picture, width, height))
+          == (picture, width, height, true)
+      }
+    }
+  }
+}
+
+test "a swipe that begins anywhere beside the picture scrolls the page, and does nothing else" {
+  set_time_limit(3m)
+  (width, height) = each((844, 390), (568, 320))
+  tab = open_by_touch(width, height)
+  (start, picture) = (position_of(tab), tab.bounding_box(css(thermal_view)))
+  middles = [css(".advice"), css(".plan")].map(it => middle_in_window(tab, it))
+  for place in middles + [(picture.x / 2.0, 200.0), (picture.x + picture.width + 5.0, 200.0)] {
+    tab.scroll_by(css("html"), 0.0, -1000.0)
+    swipe_up(tab, place, 70.0)
+    expect tab.bounding_box(css(thermal_view)).y < picture.y - 30.0 and position_of(tab) == start
+  }
+}
+
+test "in the smaller picture, each ring that she arrives to can be tapped" {
+  set_time_limit(3m)
+  tab = open_by_touch(568, 320)
+  for room in Room.all {
+    tab.tap("Go to the {room.label}")
+    for label in tab.texts(css(".ring:not(.footprint) span")) {
+      wait(1s)
+      press_at(tab, :finger, middle_in_window(tab, "Read the {label}"))
+      expect tab.texts(css(".finding h2")) == [capitalized(label)]
+    }
+  }
+}
+
+test "upright phones and 1280 by 800 keep their picture" {
+  set_time_limit(2m)
+  tab = open_by_touch(390, 844)
+  for (width, height, picture) in [(320, 568, 300.0), (390, 844, 370.0), (1280, 800, 820.0)] {
+    tab.resize(width, height)
+    expect tab.bounding_box(css(thermal_view)).width == picture
+  }
 }
