@@ -14,6 +14,8 @@
   --cold: #7fb8ff;
   /* The picture is kept small enough for the strip below it to fit in the window. */
   --picture-width: max(700px, (100dvh - 256px) * 1.6);
+  /* On a phone on its side, a picture this wide is just under four fifths as tall as the window. */
+  --sideways-picture-width: calc(79.5svh * 1.6);
   --font-heading: "Iowan Old Style", "Palatino Linotype", Palatino, Georgia, serif;
   --font-figures: ui-monospace, "SF Mono", Menlo, Consolas, monospace;
 }
@@ -68,4 +70,9 @@ html, body { background: var(--night); color: var(--ink); }
   .spread { grid-template-columns: minmax(0, 1fr); }
   .stage { position: static; }
   .notebook { display: contents; }
+}
+
+/* The very longest phones have room for the notebook beside the picture. */
+@media (height < 550px) and (width >= 1000px) {
+  :root { --picture-width: var(--sideways-picture-width); }
 }

@@ -31,3 +31,18 @@
   .advice { position: static; width: auto; max-width: none; min-height: 3em; padding: 0; translate: none; }
   .plan-holder { position: static; justify-self: center; width: 200px; }
 }
+
+/* On a phone on its side, the advice and the plan go beside the picture, where a swipe scrolls. */
+@media (orientation: landscape) and (height < 550px) and (width < 1000px) {
+  .scene {
+    display: grid;
+    grid-template: "picture advice" 1fr "picture plan" auto / minmax(0, var(--sideways-picture-width)) clamp(164px, 25%, 200px);
+    gap: 8px;
+    justify-content: center;
+    touch-action: auto;
+  }
+
+  .scene > :global(.viewfinder) { grid-area: picture; align-self: start; }
+  .advice { grid-area: advice; position: static; width: auto; max-width: none; padding: 0; translate: none; }
+  .plan-holder { grid-area: plan; position: static; width: 100%; }
+}

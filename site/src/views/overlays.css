@@ -81,7 +81,8 @@
 .backing { fill: var(--night); }
 .scale text { fill: #ffffffd0; font: 9px var(--font-figures); text-anchor: end; }
 
-@media (width < 640px) {
+/* A phone has a small picture, whichever way up it is. */
+@media (width < 640px), (orientation: landscape) and (height < 550px) and (width < 1000px) {
   .ring { width: 40px; height: 40px; }
   .ring span, .meter p { font-size: 0.65rem; }
   .meter b { font-size: 0.85rem; }

@@ -6,6 +6,10 @@ canvas {
   animation: lights-on 1.1s ease-out;
 }
 
+@media (orientation: landscape) and (height < 550px) and (width < 1000px) {
+  canvas { max-width: var(--sideways-picture-width); margin-inline: auto; }
+}
+
 @keyframes lights-on {
   from { filter: brightness(0.15); }
 }
