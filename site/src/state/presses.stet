@@ -50,7 +50,7 @@ fn forget_unless_closed() {
 // The page's outermost element calls `land` and `lift`, since a test can set only a handler's
 // clock.
 pub fn land(event: PointerEvent) {
-  if is_second_half(event) { settle(:nothing) }
+  if is_second_half(event) { settle(:nothing) } else { @first_half = none }
 }
 
 pub fn lift(event: PointerEvent) {
