@@ -1,7 +1,8 @@
 """Drives the built page in Chromium, for what a page test can't set: forced colors, a slow processor
 and the real clock. It speaks the DevTools protocol over a pipe, so it needs no library.
 """
-import contextlib, functools, http.server, json, os, shutil, subprocess, tempfile, threading, time
+import base64, contextlib, functools, http.server, json, os, shutil, subprocess, tempfile, threading, time
+from png import read_png
 
 SAVED_KEY = "house-in-heat"
 
@@ -76,6 +77,17 @@ class Tab:
     def middle(self, selector):
         [(x, y, width, height)] = self.boxes(selector)
         return x + width / 2, y + height / 2
+
+    def pixels(self, box):
+        """The colors that show in a box, by their places in the window."""
+        x, y, width, height = map(round, box)
+        clip = {"x": x, "y": y, "width": width, "height": height, "scale": 1}
+        color_at = read_png(base64.b64decode(self.call("Page.captureScreenshot", clip=clip)["data"]), width, height)
+        return {(x + i, y + j): color_at(i, j) for i in range(width) for j in range(height)}
+
+    def point_at(self, x, y):
+        self.call("Input.dispatchMouseEvent", type="mouseMoved", x=x, y=y)
+        self.settle()
 
     def tap(self, x, y, at=None):
         """`at` is when she made it, which a busy machine may be late to pass on."""

@@ -4,7 +4,10 @@
 A page test can't see the window's pixels, so this takes screenshots of case 5. A figure is legible
 if it's light, and the whole edge of its box is one dark color, which nothing shows through or crosses.
 """
-import re, struct, subprocess, sys, zlib
+import re, subprocess, sys
+
+sys.dont_write_bytecode = True
+from png import read_png
 
 ROOMS = ["hall", "bathroom", "bedroom", "study", "kitchen", "sitting room"]
 
@@ -22,35 +25,6 @@ tab.store(:local, "house-in-heat", `{"open":5}`); tab.visit("/"); var boxes = Li
 LOOK = """STEPS; wait(500ms); tab.screenshot("figures-NAME");
 for box in tab.bounding_boxes(css(".meter b, .scale text")) {
 boxes.push("<NAME {box.x.to_fixed(1)} {box.y.to_fixed(1)} {box.width.to_fixed(1)} {box.height.to_fixed(1)}>") };"""
-
-
-def read_png(path, right, bottom):
-    """Returns a function that gives the color at a pixel. To save time, it reads only that far."""
-    data = open(path, "rb").read()
-    width, _, _, kind = struct.unpack(">IIBB", data[16:26])
-    packed, at = b"", 8
-    while at < len(data):
-        size, name = struct.unpack(">I4s", data[at:at + 8])
-        if name == b"IDAT":
-            packed += data[at + 8:at + 8 + size]
-        at += size + 12
-
-    step = {2: 3, 6: 4}[kind]
-    raw, stride = zlib.decompress(packed), width * step + 1
-    rows = [bytearray(step + width * step)]
-    for y in range(bottom):
-        method, above = raw[y * stride], rows[-1]
-        row = bytearray(step) + raw[y * stride + 1:y * stride + 1 + right * step]
-        for i in range(step, len(row)):
-            a, b, c = row[i - step], above[i], above[i - step]
-            if method == 4:
-                to_a, to_b, to_c = abs(b - c), abs(a - c), abs(a + b - 2 * c)
-                guess = a if to_a <= to_b and to_a <= to_c else b if to_b <= to_c else c
-            else:
-                guess = (0, a, b, (a + b) // 2)[method]
-            row[i] = (row[i] + guess) & 255
-        rows.append(row)
-    return lambda x, y: tuple(rows[y + 1][(x + 1) * step:][:3])
 
 
 def is_legible(color_at, x, y, width, height):
@@ -71,7 +45,7 @@ failures = []
 for name, _ in VIEWS:
     boxes = {tuple(map(float, it.split())) for it in re.findall(f"<{name} ([-0-9. ]+)>", printed)}
     assert len(boxes) == 7, f"{name} should have the meter's figure and the scale's six:\n{printed}"
-    color_at = read_png(f"tmp/screenshots/figures-{name}.png", right=850, bottom=580)
+    color_at = read_png(open(f"tmp/screenshots/figures-{name}.png", "rb").read(), right=850, bottom=580)
     failures += [f"{name}: can't read the figure at {box}" for box in sorted(boxes) if not is_legible(color_at, *box)]
 
 sys.exit("\n".join(failures) or 0)
