@@ -63,7 +63,13 @@ class Tab:
         self.wait_for("location.pathname == '/icon.svg'")
         self.value(f"localStorage.clear(); localStorage['{SAVED_KEY}'] = {json.dumps(json.dumps(saved))}")
         self.call("Page.navigate", url=self.url)
-        self.wait_for("document.querySelector('.stage canvas')?.width > 1000")
+        self.wait_for("document.querySelector('.stage canvas')")
+        self.wait_for_picture()
+
+    def wait_for_picture(self):
+        """The picture is coarse until she has been still for a moment."""
+        self.settle()
+        self.wait_for("document.querySelector('.stage canvas').width > 1000")
         self.settle()
 
     def saved(self):

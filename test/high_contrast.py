@@ -3,12 +3,15 @@
 
 A mark shows where hiding it changes the pixels by a contrast of at least 3 to 1.
 """
-import json, sys
+import itertools, json, sys
 
 sys.dont_write_bytecode = True
 from chromium import open_tab
 
 TEN = "dial radio basin piano toy_chest towel biscuit_jar cabinet armchair window_seat".split()
+EVERYTHING = TEN + """door_handle kitchen_tap fridge kitchen_chair bath_tap bed wardrobe sofa record_player
+    bookshelf tape_deck desk_chair""".split()
+ROOMS = ["hall", "kitchen", "bathroom", "bedroom", "study", "sitting room"]
 
 failures = []
 
@@ -20,6 +23,10 @@ def open_case(tab, theme, number, things, height=800):
 
 def each_match(tab, selector, script):
     tab.value(f"document.querySelectorAll({json.dumps(selector)}).forEach(it => {script})")
+
+    # A screenshot waits neither for a dialog to fade in nor for the change to be drawn.
+    tab.wait_for("!document.getAnimations().length")
+    tab.settle()
 
 
 def brightness(color):
@@ -70,8 +77,66 @@ def check_case_1(tab):
     expect_marks(tab, ".bang", 30, count=10)
 
 
+def expect_words(tab, selector, inset=0):
+    for x, y, width, height in tab.boxes(selector):
+        shades = list(map(brightness, tab.pixels((x + inset, y + inset, width - 2 * inset, height - 2 * inset)).values()))
+        expect(max(shades) / min(shades) >= 4.5, f"{selector} can't be read at {x}, {y}")
+
+
+def check_every_background(tab):
+    open_case(tab, theme, 1, TEN)
+    each_match(tab, ".meter p", "it.style.display = 'none'")
+
+    # These are on the radiator, which is white hot, on the pipe and on the cold window.
+    for x, y in (460, 295), (600, 450), (545, 170):
+        tab.point_at(x, y)
+        expect_marks(tab, ".meter", 40, count=1, where=f"at {x}, {y}")
+
+    each_match(tab, ".you", "it.style.opacity = 0")
+    expect_words(tab, ".plan button", inset=6)
+    expect_words(tab, ".curves text")
+    each_match(tab, ".you", "it.style.opacity = ''")
+    for room in ROOMS:
+        each_match(tab, f"[aria-label='Go to the {room}']", "it.click()")
+        tab.wait_for_picture()
+        each_match(tab, ".ring span, .advice, .surface, .scale, .meter", "it.style.display = 'none'")
+        expect_marks(tab, ".you", 100, count=1, where=f"in the {room}")
+        each_match(tab, ".plan-holder", "it.style.visibility = 'hidden'")
+        expect_marks(tab, ".ring", 150, where=f"in the {room}")
+        each_match(tab, ".plan-holder", "it.style.visibility = ''")
+
+
+def check_kinds_of_bar(tab):
+    """The kinds have to differ in shape, since a theme may have no more than two colors."""
+    open_case(tab, theme, 2, EVERYTHING, height=1700)
+    expect_marks(tab, ".bar", 20)
+    expect(tab.boxes(".is-doubtful .bar") and tab.boxes(".is-cat .bar"), "case 2 has no skewed bar, or none of the cat's")
+
+    open_case(tab, theme, 2, ["radio"])
+    shapes = {}
+    for is_skewed, is_cat in itertools.product(["false", "true"], repeat=2):
+        each_match(tab, ".reading", f"it.classList.toggle('is-doubtful', {is_skewed}) + it.classList.toggle('is-cat', {is_cat})")
+        [shapes[f"skewed={is_skewed} cat={is_cat}"]] = marks(tab, ".bar")
+
+    for one, other in itertools.combinations(shapes, 2):
+        expect(len(shapes[one] ^ shapes[other]) >= 20, f"a bar with {one} looks like one with {other}")
+
+
+def check_chooser(tab):
+    open_case(tab, theme, 1, ["dial", "radio"])
+    for selector in ".square[aria-label^=\"Gran's square before\"]", "li:first-child .choice", ".square:not(.is-empty)":
+        each_match(tab, selector, "it.click()")
+
+    expect(tab.boxes(".choice[aria-current=true]"), "no row is marked as the square's")
+    expect_marks(tab, ".choice .bar", 20, count=2)
+    expect_marks(tab, ".choice .bang", 30, count=2)
+
+
 with open_tab() as tab:
     for theme in "light", "dark":
         check_case_1(tab)
+        check_every_background(tab)
+        check_kinds_of_bar(tab)
+        check_chooser(tab)
 
 sys.exit("\n".join(failures) or 0)
