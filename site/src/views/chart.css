@@ -32,3 +32,8 @@ li { margin: 0; }
 .home { color: var(--ink); font-size: 0.68rem; font-style: italic; }
 
 footer { display: flex; flex-wrap: wrap; gap: 8px; justify-content: end; }
+
+/* The look would fill the chosen row with the color of the bang's line. */
+@media (forced-colors: active) {
+  .choice[aria-current="true"] { forced-color-adjust: auto; border: 3px solid Highlight; background: Canvas; color: CanvasText; }
+}

@@ -13,3 +13,8 @@ polyline { fill: none; stroke: #c9569b; stroke-width: 1.3; }
 
 .marker path { fill: none; stroke: var(--ink); stroke-dasharray: 2 3; }
 .marker circle, .marker text { fill: var(--ink); }
+
+/* A contrast theme changes what's behind a drawing, but not the drawing. */
+@media (forced-colors: active) {
+  .curves { --ink: CanvasText; --ink-soft: CanvasText; --line-strong: GrayText; --panel: Canvas; --warm: Highlight; }
+}

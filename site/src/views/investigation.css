@@ -46,3 +46,7 @@
   .advice { grid-area: advice; position: static; width: auto; max-width: none; padding: 0; translate: none; }
   .plan-holder { grid-area: plan; position: static; width: 100%; }
 }
+
+@media (forced-colors: active) {
+  .plan-holder { background: Canvas; }
+}

@@ -89,3 +89,20 @@
   .meter em { width: 4.4rem; white-space: normal; }
   .scale { display: none; }
 }
+
+/* The picture ignores a contrast theme, so what's on it is white, edged with black. */
+@media (forced-colors: active) {
+  .meter, .ring { forced-color-adjust: none; }
+  .meter p, .ring span { forced-color-adjust: auto; }
+
+  .meter {
+    background:
+      linear-gradient(90deg, white 35%, transparent 0 65%, white 0) center / 100% 2px no-repeat,
+      linear-gradient(white 35%, transparent 0 65%, white 0) center / 2px 100% no-repeat,
+      linear-gradient(90deg, black 40%, transparent 0 60%, black 0) center / 100% 6px no-repeat,
+      linear-gradient(black 40%, transparent 0 60%, black 0) center / 6px 100% no-repeat;
+  }
+
+  .ring, .ring.is-read { border-width: 3px; border-color: white; box-shadow: 0 0 0 2px black, inset 0 0 0 2px black; }
+  .ring.footprint { border-color: var(--warm); }
+}

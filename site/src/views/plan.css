@@ -38,3 +38,17 @@
   mask: radial-gradient(circle, black 20%, transparent 70%);
   pointer-events: none;
 }
+
+@media (forced-colors: active) {
+  .plan button[aria-current] { border: 2px solid Highlight; background: Canvas; color: CanvasText; font-weight: 600; }
+
+  .you {
+    forced-color-adjust: none;
+    width: 40px;
+    height: 40px;
+    background:
+      radial-gradient(circle, CanvasText 4px, Canvas 5px 6px, transparent 7px),
+      conic-gradient(from 60deg, Highlight 60deg, transparent 0);
+    mask: none;
+  }
+}

@@ -45,3 +45,13 @@ small { color: var(--ink-soft); font-size: 0.68rem; }
 .is-cat { --cat: #7fe3a1; }
 .is-cat .bar { background: var(--cat); outline-offset: 1.5px; }
 .cat { color: var(--cat); }
+
+/* A contrast theme has few colors, so there the cat's bar is striped. */
+@media (forced-colors: active) {
+  .track { --warm: CanvasText; --cold: CanvasText; }
+  .track i { forced-color-adjust: none; }
+  .bang { background: Highlight; }
+  .bar { box-shadow: 0 0 0 2px Canvas; }
+  .is-doubtful .bar { background: Canvas; outline-width: 2px; }
+  .is-cat .bar { background: repeating-linear-gradient(CanvasText 0 2px, Canvas 0 4.67px); }
+}

@@ -14,3 +14,7 @@ canvas {
   height: 100%;
   cursor: none;
 }
+
+@media (forced-colors: active) {
+  canvas { cursor: default; }
+}
