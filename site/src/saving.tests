@@ -157,3 +157,44 @@ test "a notice that names all 999 cases can be read and dismissed on a phone" {
   wait(1s)
   expect notices(tab) == []
 }
+
+test "a misspelled field in a case's notes costs just that case, and she's told" {
+  set_time_limit(2m)
+  notes = each(
+    `{"things":["dial"],"acused":"dad"}`,
+    `{"thngs":["dial"],"accused":"dad"}`,
+    `{"things":["dial"],"chart":{"sqares":[]}}`,
+  )
+  text = `{"open":1,"notebooks":[[1,` + notes + `],[2,{"things":["radio"]}]]}`
+  tab = open_saved(text)
+  expect notices(tab) == ["Your notes on case 1 couldn't be read, so it starts afresh."]
+  expect tab.is_visible("0 of 3") and tab.count(css(".reading")) == 0
+  expect read_in_next(tab) == ["Radio"] and tab.stored(:local, "{saved_key}.unread") == text
+}
+
+test "a misspelled field outside the notes costs no readable case, and she's told" {
+  set_time_limit(2m)
+  (text, notice, kept) = each(
+    (
+      `{"open":1,"notebook":[[1,{"things":["dial"]}]]}`,
+      "Your saved notes couldn't be read, so every case starts afresh.",
+      "",
+    ),
+    (
+      `{"opn":2,"notebooks":[[2,{"things":["radio"]}]]}`,
+      "Some of your saved notes couldn't be read.",
+      "Radio",
+    ),
+  )
+  tab = open_saved(text)
+  expect notices(tab) == [notice] and tab.texts(css(".case-name b")) == ["Case 1"]
+  expect read_in_next(tab).join("") == kept and tab.stored(:local, "{saved_key}.unread") == text
+}
+
+test "a field that's absent isn't damage" {
+  set_time_limit(2m)
+  tab = open_saved(each(`{"open":5}`, `{"open":1,"notebooks":[[1,{"things":["dial"]}]]}`))
+  expect notices(tab) == []
+  tab.click("Next case")
+  expect tab.stored(:local, "{saved_key}.unread") is none
+}
