@@ -133,6 +133,17 @@ test "a page that's open when the text is damaged goes on with the notes that it
   expect read_in_next(tab) == ["Thermostat dial"]
 }
 
+test "a page that's open when the text is damaged tells her as it sets the text aside, just once" {
+  set_time_limit(2m)
+  damaged =
+    each(three_notebooks(2, "dail"), three_notebooks(2, "dial").replace("accused", "acused"))
+  tab = open_saved(three_notebooks(2, "dial"))
+  tab.store(:local, saved_key, damaged, is_heard: each(true, false))
+  for label in ["Believe Pip", "Believe Gran", "Previous case"] { tab.click(label) }
+  expect notices(tab) == ["Some of your saved notes couldn't be read."]
+  expect tab.is_visible("Yes, it was Dad.") and tab.stored(:local, "{saved_key}.unread") == damaged
+}
+
 test "a save that fails leaves the damaged text, and the next keeps what was salvaged" {
   set_time_limit(2m)
   tab = open_saved(three_notebooks(2, "dail"))
@@ -170,6 +181,7 @@ test "a misspelled field in a case's notes costs just that case, and she's told"
   expect notices(tab) == ["Your notes on case 1 couldn't be read, so it starts afresh."]
   expect tab.is_visible("0 of 3") and tab.count(css(".reading")) == 0
   expect read_in_next(tab) == ["Radio"] and tab.stored(:local, "{saved_key}.unread") == text
+  expect notices(tab).size == 1
 }
 
 test "a misspelled field outside the notes costs no readable case, and she's told" {

@@ -1,3 +1,4 @@
+import ./chart { Square }
 import ./notebook { Entry }
 
 // What can happen to one case's notes.
@@ -76,6 +77,59 @@ test "notes that belong to no case, or to one that has some, are lost without ha
 test "a text with no list of notebooks to read gives a fresh start, and owns up to the loss" {
   text = each("", "not notes", "null", "[]", `{"notebooks":7}`, `{"open":2,"notebooks":[[1,{"thi`)
   expect salvage(text) == Salvage { has_lost_others: true }
+}
+
+// Each way to damage one object in a text, at any depth: misspelling a name in it, or adding one.
+fn with_a_strange_name(text: Str) -> List<Text> {
+  var spoiled = List<Text>()
+  for at in 0..text.size {
+    (before, after) = (text[..at], text[at..])
+    if after.starts_with(`":`) { spoiled.push("{before}x{after}") }
+    if after.starts_with("}") { spoiled.push(before + `,"x":null` + after) }
+  }
+
+  spoiled
+}
+
+fn notebook_from(written: [Entry]) -> Notebook {
+  var notebook = Notebook()
+  notebook.write(:thing(:dial))
+  notebook.write(:placing(Square { resident: :dad, column: :bang }, :dial))
+  for entry in written { notebook.write(entry) }
+  notebook
+}
+
+test "a name that was never saved, anywhere in a case's notes, costs just that case" (
+  first: List<Entry>,
+  second: List<Entry>,
+) {
+  kept = notebook_from(second)
+  expected = Salvage {
+    progress: Progress { open: 7, notebooks: Map.of([kept], it => (2, it)) },
+    lost: [1],
+  }
+
+  for notes in with_a_strange_name(json.encode(notebook_from(first))) {
+    expect salvage(saved_text("7", ["[1,{notes}]", "[2,{json.encode(kept)}]"])) == expected
+  }
+}
+
+test "a name that was never saved, outside the notes, is owned up to and costs no case" (
+  written: List<Entry>,
+) {
+  progress = Progress { open: 7, notebooks: Map.of([notebook_from(written)], it => (2, it)) }
+  text = json.encode(progress)
+  expect salvage(text) is none
+  for stray in [`"x":null`, `"Open":1`, `"":[]`, `"x":1,"x":2`, `"things":["dial"]`] {
+    for spoiled in [`{` + stray + "," + text[1..], text[..text.size - 1] + "," + stray + "}"] {
+      expect salvage(spoiled) == Salvage { progress, has_lost_others: true }
+    }
+  }
+}
+
+test "what an earlier page could read with nothing lost is still sound" {
+  notes = each(`{}`, `{"things":null}`, `{"accused":null}`, `{"chart":{}}`, `{"th\u0069ngs":[]}`)
+  expect salvage(saved_text(each("1", "1.0"), ["[1,{notes}]"])) is none
 }
 
 fn notice_for(entries: [Text]) -> Text? { salvage(saved_text("0", entries))?.notice() }
