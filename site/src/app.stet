@@ -23,10 +23,6 @@ fn press(event: KeyEvent) {
 }
 
 view Page() {
-  task own_up {
-    if game.salvaged?.notice() is some(notice) { toasts.show(notice, kind: :warning, duration: 0s) }
-  }
-
   <main
     class="page dark"
     on.pointerdown={presses.land(event)}

@@ -120,7 +120,7 @@ test "a name that was never saved, outside the notes, is owned up to and costs n
   progress = Progress { open: 7, notebooks: Map.of([notebook_from(written)], it => (2, it)) }
   text = json.encode(progress)
   expect salvage(text) is none
-  for stray in [`"x":null`, `"Open":1`, `"":[]`, `"x":1,"x":2`, `"things":["dial"]`] {
+  for stray in [`"x":null`, `"Open":1`, `"":[]`, `"\ud800":1`, `"x":1,"x":2`, `"things":["dial"]`] {
     for spoiled in [`{` + stray + "," + text[1..], text[..text.size - 1] + "," + stray + "}"] {
       expect salvage(spoiled) == Salvage { progress, has_lost_others: true }
     }
