@@ -1,6 +1,6 @@
 // Naming the culprit, and moving between cases. Case 1 is Dad's doing, and case 2 is Juno's.
 import test_tabs { BoundingBox, BrowserTab, css, open_blank_tab, open_tab, wait }
-import ./playing { accuse, click_place, open_house, read_things }
+import ./helpers { accuse, click_place, open_house, read_things }
 import ./rules/household { Resident }
 import ./rules/space { point }
 

@@ -1,11 +1,11 @@
 // Filling in the chart.
 import test_tabs { BrowserTab, css, open_tab, wait }
-import ./playing {
+import ./helpers {
   accuse, all_read, choice, fill_in, open_by_touch, open_house, open_saved, position_of, press_each,
   read_things, square,
 }
-import ./rules/household { Resident }
 import ./play/chart { Column }
+import ./rules/household { Resident }
 import ./rules/things { Thing }
 
 with test_tabs

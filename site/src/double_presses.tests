@@ -1,7 +1,7 @@
 // The second half of a press that closes a dialog, which does nothing. test/slow_phone.py tries it
 // on a slow page.
 import test_tabs { BrowserTab, css, wait }
-import ./playing {
+import ./helpers {
   Pointer, choice, click_place, middle_in_window, open_saved, position_of, press_at, saved_key,
   square,
 }

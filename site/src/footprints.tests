@@ -1,6 +1,6 @@
 // The two clues to whose print is whose.
 import test_tabs { BrowserTab, becomes_true, css, wait }
-import ./playing {
+import ./helpers {
   accuse, click_place, open_by_touch, open_house, position_of, read_things, thermal_view,
 }
 import ./rules/space { point }

@@ -1,6 +1,6 @@
 // What she needs is in view, and nothing is printed over it.
 import test_tabs { BoundingBox, BrowserTab, css }
-import ./playing { all_read, open_house, open_saved, saved_key, thermal_view }
+import ./helpers { all_read, open_house, open_saved, saved_key, thermal_view }
 import ./rules/rooms { Room }
 
 with test_tabs

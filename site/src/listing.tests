@@ -2,13 +2,13 @@
 import json
 import test_tabs { BrowserTab, css, open_tab, wait }
 import ./heat/heat { Heat }
-import ./play/notebook { Notebook }
-import ./play/progress { Progress }
-import ./play/settling { answers_of }
-import ./playing {
+import ./helpers {
   accuse, all_read, fill_in, fill_in_case_1, open_by_touch, open_house, open_saved, pixel_of,
   position_of, press_each, read_things, saved_key, thermal_view,
 }
+import ./play/notebook { Notebook }
+import ./play/progress { Progress }
+import ./play/settling { answers_of }
 import ./rules/invent { invent_case }
 import ./rules/space { point }
 import ./rules/things { Thing }

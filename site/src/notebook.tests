@@ -1,7 +1,7 @@
 // Taking readings and logging quirks. In case 1, Dad turned the dial 241 seconds ago, and in case
 // 2, Juno turned it 338 seconds ago.
 import test_tabs { BrowserTab, css, role, wait }
-import ./playing { click_place, open_house, pixel_of, read_things, thermal_view }
+import ./helpers { click_place, open_house, pixel_of, read_things, thermal_view }
 import ./rules/space { point }
 import ./rules/things { Thing }
 

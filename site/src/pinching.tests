@@ -1,6 +1,6 @@
 // Two fingers on the picture, which do nothing.
 import test_tabs { BrowserTab, css, wait }
-import ./playing { open_by_touch, open_house, pixel_of, position_of, saved_key, thermal_view }
+import ./helpers { open_by_touch, open_house, pixel_of, position_of, saved_key, thermal_view }
 import ./rules/space { point }
 
 with test_tabs

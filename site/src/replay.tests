@@ -1,7 +1,7 @@
 // Watching case 1 again. Dad let go of the dial 241 seconds ago, which is 359 along the slider.
 import test_tabs { BrowserTab, css, wait }
+import ./helpers { accuse, open_house }
 import ./picture/daylight { overhead }
-import ./playing { accuse, open_house }
 import ./rules/space { Point, point }
 import ./rules/things { Thing }
 

@@ -1,10 +1,10 @@
 // The fourth star, and the verdict's chart.
 import json
 import test_tabs { BrowserTab, css, wait }
-import ./play/chart { Column }
-import ./playing {
+import ./helpers {
   accuse, all_read, fill_in, fill_in_case_1, open_house, open_saved, read_things, saved_key, square,
 }
+import ./play/chart { Column }
 import ./rules/household { Resident }
 import ./rules/sources { Quirk }
 import ./rules/things { Thing }

@@ -1,6 +1,6 @@
 // Opening the notes that were saved before.
 import test_tabs { BrowserTab, css, open_tab, wait }
-import ./playing { open_saved, read_things, saved_key, square }
+import ./helpers { open_saved, read_things, saved_key, square }
 import ./rules/household { Resident }
 
 with test_tabs

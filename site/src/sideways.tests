@@ -1,7 +1,7 @@
 // A phone on its side.
 import test_tabs { BrowserTab, css, wait }
+import ./helpers { accuse, middle_in_window, open_by_touch, position_of, press_at, thermal_view }
 import ./play/words { capitalized }
-import ./playing { accuse, middle_in_window, open_by_touch, position_of, press_at, thermal_view }
 import ./rules/rooms { Room }
 
 with test_tabs

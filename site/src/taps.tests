@@ -1,13 +1,13 @@
 // A tap acts once, on what was under her finger when it landed.
 import test_tabs { BrowserTab, css, wait }
 import ./heat/heat { Heat }
-import ./picture/camera { aspect }
-import ./play/sight { sighting_at, targets_in }
-import ./play/walker { Walker }
-import ./playing {
+import ./helpers {
   Pointer, middle_in_window, open_by_touch, open_saved, position_of, press_at, saved_key,
   thermal_view,
 }
+import ./picture/camera { aspect }
+import ./play/sight { sighting_at, targets_in }
+import ./play/walker { Walker }
 import ./rules/invent { invent_case }
 import ./rules/rooms { Room }
 
