@@ -1,6 +1,7 @@
 // Naming the culprit, and moving between cases. Case 1 is Dad's doing, and case 2 is Juno's.
-import test_tabs { BoundingBox, BrowserTab, css, open_blank_tab, open_tab, wait }
-import ./helpers { accuse, click_place, open_house, read_things }
+import test_tabs { BoundingBox, BrowserTab, css, open_tab, wait }
+import ./helpers { accuse, click_place, open_house, open_saved, read_things }
+import ./play/samples { saved_text }
 import ./rules/household { Resident }
 import ./rules/space { point }
 
@@ -224,13 +225,9 @@ test "the case that takes longest to invent still opens" {
 // The other tests invent their cases as native code, and the page does it in JavaScript.
 test "an accusation that was saved long ago opens on the evening that it was made about" {
   set_time_limit(2m)
-  tab = open_blank_tab()
-  tab.set_frame_rate(4)
-  tab.set_reduced_motion(true)
   notes = `{"things":["dial","cabinet","fridge","bed"],"quirks":["hot_bottle","mouse_nest"],`
     + `"believed":["pip"],"accused":"dad"}`
-  tab.store(:local, "house-in-heat", `{"open":999,"notebooks":[[999,` + notes + "]]}")
-  tab.visit("/")
+  tab = open_saved(saved_text(999, [(999, notes)]))
   expect tab.is_visible("Yes, it was Dad.")
   expect stars(tab) == ["Named the culprit", "Dated the dial and all three true alibis"]
   expect tab.texts(css(".truth")) == [

@@ -3,17 +3,20 @@
 import test_tabs { BrowserTab, css, wait }
 import ./helpers {
   Pointer, choice, click_place, middle_in_window, open_saved, position_of, press_at, saved_key,
-  square,
+  square, with_read,
 }
+import ./play/samples { saved_text }
 import ./rules/space { point }
 import ./rules/things { Thing }
 
 with test_tabs
 
-const ten_read = `{"open":1,"notebooks":[[1,{"things":["dial","radio","basin","piano","toy_chest",`
-  + `"towel","biscuit_jar","cabinet","armchair","window_seat"]}]]}`
+const ten_read = with_read(1, [
+  :dial, :radio, :basin, :piano, :toy_chest, :towel, :biscuit_jar, :cabinet, :armchair,
+  :window_seat,
+])
 
-const closed = `{"open":1,"notebooks":[[1,{"things":["dial"],"accused":"dad"}]]}`
+const closed = saved_text(1, [(1, `{"things":["dial"],"accused":"dad"}`)])
 
 test "a double click on a choice for the chart logs nothing and walks nowhere" {
   set_time_limit(2m)

@@ -2,6 +2,7 @@
 import json
 import test_tabs { BrowserTab, css, open_blank_tab, wait }
 import ./play/chart { Column }
+import ./play/samples { saved_text }
 import ./play/walker { Walker }
 import ./play/words { capitalized }
 import ./rules/household { Resident }
@@ -13,21 +14,41 @@ pub const thermal_view = ".viewfinder canvas"
 
 pub const saved_key = "house-in-heat"
 
-pub fn all_read(number: Int) -> Text {
-  things = Thing.all.map(it => Text(it.name))
-  json.fill(`{"open":?,"notebooks":[[?,{"things":?}]]}`, number, number, things)
+// A saved text in which only the open case has notes.
+pub fn with_read(number: Int, things: [Thing]) -> Text {
+  saved_text(number, [(number, json.fill(`{"things":?}`, things.map(it => Text(it.name))))])
+}
+
+pub fn all_read(number: Int) -> Text { with_read(number, Thing.all) }
+
+// A saved text in which each of the first cases has the same notes.
+pub fn first_cases(count: Size, notes: Str, open: Int = 1) -> Text {
+  saved_text(open, List.filled_by(count, i => (i + 1, Text(notes))))
 }
 
 pub fn open_house(case_number: Int = 1, is_animated: Bool = false) -> BrowserTab {
-  text = `{"open":` + "{case_number}" + `,"notebooks":[]}`
+  text = saved_text(case_number, [])
   open_saved(if case_number == 1 { none } else { text }, is_animated: is_animated)
 }
 
+pub fn open_by_touch(width: Int, height: Int) -> BrowserTab {
+  open_saved(none, touch_screen: (width, height))
+}
+
 // Every frame has to be painted, so the tests ask for few. With less motion, a walk is instant.
-pub fn open_saved(text: Str?, is_animated: Bool = false) -> BrowserTab {
+pub fn open_saved(
+  text: Str?,
+  is_animated: Bool = false,
+  touch_screen: (Int, Int)? = none,
+) -> BrowserTab {
   tab = open_blank_tab()
   tab.set_frame_rate(10)
   tab.set_reduced_motion(not is_animated)
+  if touch_screen is some((width, height)) {
+    tab.add_touch_screen()
+    tab.resize(width, height)
+  }
+
   tab.store(:local, saved_key, text)
   tab.visit("/")
   tab
@@ -41,16 +62,6 @@ pub fn read_things(tab: BrowserTab, things: [Thing]) {
     tab.click("Go to the {thing.room.label}")
     tab.click("Read the {thing.label}")
   }
-}
-
-pub fn open_by_touch(width: Int, height: Int) -> BrowserTab {
-  tab = open_blank_tab()
-  tab.set_frame_rate(10)
-  tab.set_reduced_motion(true)
-  tab.add_touch_screen()
-  tab.resize(width, height)
-  tab.visit("/")
-  tab
 }
 
 // This is in pixels from the window's corner, as are the places that `press_at` takes.

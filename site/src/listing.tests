@@ -3,15 +3,15 @@ import json
 import test_tabs { BrowserTab, css, open_tab, wait }
 import ./heat/heat { Heat }
 import ./helpers {
-  accuse, all_read, fill_in, fill_in_case_1, open_by_touch, open_house, open_saved, pixel_of,
-  position_of, press_each, read_things, saved_key, thermal_view,
+  accuse, all_read, fill_in, fill_in_case_1, first_cases, open_by_touch, open_house, open_saved,
+  pixel_of, position_of, press_each, read_things, saved_key, thermal_view,
 }
-import ./play/notebook { Notebook }
+import ./play/notebook { Entry }
 import ./play/progress { Progress }
+import ./play/samples { notebook_of, reading_everything, saved_text }
 import ./play/settling { answers_of }
 import ./rules/invent { invent_case }
 import ./rules/space { point }
-import ./rules/things { Thing }
 
 with test_tabs
 
@@ -127,7 +127,7 @@ test "a belief that's taken back leaves no row, and nor does a case that's start
 }
 
 const two_cases =
-  `{"open":1,"notebooks":[[2,{"things":["radio"]}],[1,{"things":["dial"],"accused":"dad"}]]}`
+  saved_text(1, [(2, `{"things":["radio"]}`), (1, `{"things":["dial"],"accused":"dad"}`)])
 
 test "the rows are in order, hers is marked, and choosing one opens its case with its notes" {
   set_time_limit(2m)
@@ -171,14 +171,10 @@ test "seen from another case, a closed case's row has its verdict's stars and sc
 
 fn case_5_all_but_closed() -> Text {
   case = invent_case(5)
-  var notebook = Notebook()
-  for thing in Thing.all { notebook.write(:thing(thing)) }
-  for quirk in case.evening.quirks { notebook.write(:quirk(quirk)) }
-  for answer in answers_of(case, Heat.of(case).marks) {
-    notebook.write(:placing(answer.square, answer.touch.thing))
-  }
-
-  json.encode(Progress { open: 5, notebooks: Map.of([notebook], it => (5, it)) })
+  logging = case.evening.quirks.map(it => Entry.quirk(it))
+  answers = answers_of(case, Heat.of(case).marks)
+  charting = answers.map(it => Entry.placing(it.square, it.touch.thing))
+  saved_text(5, [(5, json.encode(notebook_of(reading_everything() + logging + charting)))])
 }
 
 test "an unfinished row is the same for a right chart and a wrong one, until she accuses" {
@@ -212,8 +208,7 @@ test "an open list follows another tab's notes, even when its page goes" {
 }
 
 fn all_closed(count: Size, open: Int = 1) -> Text {
-  notes = List.filled_by(count, i => "[{i + 1}," + `{"accused":"dad"}]`)
-  `{"open":` + "{open}" + `,"notebooks":[` + notes.join(",") + "]}"
+  first_cases(count, `{"accused":"dad"}`, open: open)
 }
 
 test "with all 999 closed, the last row is chosen by finger on a phone, or by keys alone" {
@@ -288,7 +283,7 @@ fn progress_in(tab: BrowserTab) -> Progress {
 
 test "looking and choosing change no notes, even if a double click's second half is on the house" {
   set_time_limit(3m)
-  tab = open_saved(all_closed(10).replace(`"accused":"dad"`, `"things":["radio"]`))
+  tab = open_saved(first_cases(10, `{"things":["radio"]}`))
   (before, start) = (progress_in(tab), tab.bounding_box(css(".you")))
   for number in 1..=10 {
     wait(1s)
@@ -303,7 +298,7 @@ test "looking and choosing change no notes, even if a double click's second half
 test "a double tap on the row over a hot pipe doesn't log it, though a later tap does" {
   set_time_limit(2m)
   tab = open_by_touch(360, 740)
-  tab.store(:local, saved_key, all_closed(10).replace(`"accused":"dad"`, `"things":["radio"]`))
+  tab.store(:local, saved_key, first_cases(10, `{"things":["radio"]}`))
   before = progress_in(tab).notebooks
   picture = tab.bounding_box(css(thermal_view))
   (x, y) = pixel_of(tab, :hall, point(520, 525))

@@ -1,6 +1,8 @@
 // Opening the notes that were saved before.
+import json
 import test_tabs { BrowserTab, css, open_tab, wait }
-import ./helpers { open_saved, read_things, saved_key, square }
+import ./helpers { first_cases, open_saved, read_things, saved_key, square }
+import ./play/samples { saved_text }
 import ./rules/household { Resident }
 
 with test_tabs
@@ -42,10 +44,10 @@ test "notes with a footprint, and a thing in each column of the chart, still ope
 
 test "notes from before there was a chart keep their stars, and miss the fourth" {
   set_time_limit(2m)
-  tab = open_saved(
-    `{"open":1,"notebooks":[[1,{"things":["dial"],"quirks":[],"believed":[],"accused":"dad"}],`
-      + `[2,{"things":["radio"],"quirks":[],"believed":[],"accused":null}]]}`
-  )
+  tab = open_saved(saved_text(1, [
+    (1, `{"things":["dial"],"quirks":[],"believed":[],"accused":"dad"}`),
+    (2, `{"things":["radio"],"quirks":[],"believed":[],"accused":null}`),
+  ]))
   expect tab.is_visible("Yes, it was Dad.") and notices(tab) == []
   expect tab.texts(css(".merits .is-earned")) == ["Named the culprit"]
   expect tab.count(css(".merits li")) == 4
@@ -55,14 +57,11 @@ test "notes from before there was a chart keep their stars, and miss the fourth"
 }
 
 fn three_notebooks(open: Int, second_thing: Str) -> Text {
-  `{"open":`
-    + "{open}"
-    + `,"notebooks":[`
-    + `[1,{"things":["dial"],"quirks":[],"believed":[],"accused":"dad"}],`
-    + `[2,{"things":["`
-    + second_thing
-    + `"],"quirks":[],"believed":[],"accused":null}],`
-    + `[3,{"things":["dial"],"quirks":[],"believed":[],"accused":null}]]}`
+  saved_text(open, [
+    (1, `{"things":["dial"],"quirks":[],"believed":[],"accused":"dad"}`),
+    (2, json.fill(`{"things":[?],"quirks":[],"believed":[],"accused":null}`, second_thing)),
+    (3, `{"things":["dial"],"quirks":[],"believed":[],"accused":null}`),
+  ])
 }
 
 fn notices(tab: BrowserTab) -> List<Text> {
@@ -159,7 +158,7 @@ test "a save that fails leaves the damaged text, and the next keeps what was sal
 
 test "a notice that names all 999 cases can be read and dismissed on a phone" {
   set_time_limit(2m)
-  tab = open_saved(`{"notebooks":[` + List.filled_by(999, i => "[{i + 1},7]").join(",") + "]}")
+  tab = open_saved(first_cases(999, "7"))
   tab.resize(320, 568)
   expect tab.has_text(css(".toast"), "cases 1, 2, 3, ") and tab.has_text(css(".toast"), "and 999 ")
   box = tab.bounding_box(css(".toast"))
@@ -176,7 +175,7 @@ test "a misspelled field in a case's notes costs just that case, and she's told"
     `{"thngs":["dial"],"accused":"dad"}`,
     `{"things":["dial"],"chart":{"sqares":[]}}`,
   )
-  text = `{"open":1,"notebooks":[[1,` + notes + `],[2,{"things":["radio"]}]]}`
+  text = saved_text(1, [(1, notes), (2, `{"things":["radio"]}`)])
   tab = open_saved(text)
   expect notices(tab) == ["Your notes on case 1 couldn't be read, so it starts afresh."]
   expect tab.is_visible("0 of 3") and tab.count(css(".reading")) == 0
@@ -205,7 +204,9 @@ test "a misspelled field outside the notes costs no readable case, and she's tol
 
 test "a field that's absent isn't damage" {
   set_time_limit(2m)
-  tab = open_saved(each(`{"open":5}`, `{"open":1,"notebooks":[[1,{"things":["dial"]}]]}`))
+  tab = open_saved(
+    each(`{"open":5}`, `{"notebooks":[]}`, `{"open":1,"notebooks":[[1,{"things":["dial"]}]]}`)
+  )
   expect notices(tab) == []
   tab.click("Next case")
   expect tab.stored(:local, "{saved_key}.unread") is none

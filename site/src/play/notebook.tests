@@ -2,15 +2,10 @@ import ../heat/heat { Heat }
 import ../rules/examples { dads_evening }
 import ../rules/invent { CaseNumber, invent_case }
 import ./chart { Column }
+import ./samples { notebook_of, reading_everything }
 import ./settling { answers_of }
 
 fn dads_case() -> Case { Case.of(dads_evening()) else panic("it's fair") }
-
-fn notebook_of(entries: [Entry]) -> Notebook {
-  var notebook = Notebook()
-  for entry in entries { notebook.write(entry) }
-  notebook
-}
 
 fn merits(entries: [Entry]) -> List<Merit> {
   answers = answers_of(dads_case(), Heat.of(dads_case()).marks)
@@ -40,7 +35,7 @@ test "a notebook reads back as it was saved" (entries: List<Entry>) {
   expect json.decode<Notebook>(json.encode(notebook_of(entries))) == notebook_of(entries)
 
   // With everything read, every placing takes.
-  full = notebook_of(Thing.all.map(it => Entry.thing(it)) + entries)
+  full = notebook_of(reading_everything() + entries)
   expect json.decode<Notebook>(json.encode(full)) == full
 }
 
@@ -68,7 +63,7 @@ test "a thing that she has read can be placed, moved, replaced and taken out, un
 
 // Each row is a resident's, from before the bang to after it.
 fn is_retraced(number: CaseNumber, rows: List<List<Thing?>>, accused: Resident) -> Bool {
-  var notebook = notebook_of(Thing.all.map(it => Entry.thing(it)))
+  var notebook = notebook_of(reading_everything())
   for i, resident in Resident.all {
     for j, column in Column.all {
       notebook.write(:placing(Square { resident, column }, rows[i][j]))

@@ -1,5 +1,6 @@
 import ./chart { Square }
 import ./notebook { Entry }
+import ./samples { notebook_of, saved_text, saved_text_of }
 
 // What can happen to one case's notes.
 table Damage | spoiled: Str {
@@ -31,10 +32,6 @@ table BadOpen | text: Str {
 type Open = sound(CaseNumber) | bad(BadOpen)
 type Notes = sound(List<Entry>) | damaged(Damage)
 
-fn saved_text(open: Str, entries: [Text]) -> Text {
-  `{"open":` + open + `,"notebooks":[` + entries.join(",") + "]}"
-}
-
 test "whatever else is damaged, each sound notebook is kept, and just the others are named" (
   open: Open,
   cases: Map<CaseNumber, Notes>,
@@ -43,8 +40,7 @@ test "whatever else is damaged, each sound notebook is kept, and just the others
   for number, notes in cases {
     match notes {
       :sound(written) => {
-        var notebook = Notebook()
-        for entry in written { notebook.write(entry) }
+        notebook = notebook_of(written)
         entries.push("[{number},{json.encode(notebook)}]")
         expected.progress.notebooks[number] = notebook
       }
@@ -57,10 +53,10 @@ test "whatever else is damaged, each sound notebook is kept, and just the others
 
   expected.lost.sort()
   match open {
-    :bad(bad) => expect salvage(saved_text(bad.text, entries)) == expected
+    :bad(bad) => expect salvage(saved_text_of(bad.text, entries)) == expected
     :sound(number) => {
       expected.progress.open = number
-      found = salvage(saved_text("{number}", entries))
+      found = salvage(saved_text_of("{number}", entries))
       expect found == if expected.lost.is_empty() { none } else { some(expected) }
     }
   }
@@ -68,7 +64,7 @@ test "whatever else is damaged, each sound notebook is kept, and just the others
 
 test "notes that belong to no case, or to one that has some, are lost without harming the rest" {
   stray = each(`["two",{}]`, `[]`, `7`, `null`, `[5000,7]`, `[3,{}]`, `[3,7]`)
-  found = salvage(saved_text("3", [`[3,{"accused":"dad"}]`, stray])) else panic("it's damaged")
+  found = salvage(saved_text_of("3", [`[3,{"accused":"dad"}]`, stray])) else panic("it's damaged")
   expect found.progress.open == 3 and found.progress.notebooks.keys() == [3]
   expect found.progress.notebooks.get(3)?.accused == :dad
   expect found.lost == [] and found.has_lost_others
@@ -91,33 +87,31 @@ fn with_a_strange_name(text: Str) -> List<Text> {
   spoiled
 }
 
-fn notebook_from(written: [Entry]) -> Notebook {
-  var notebook = Notebook()
-  notebook.write(:thing(:dial))
-  notebook.write(:placing(Square { resident: :dad, column: :bang }, :dial))
-  for entry in written { notebook.write(entry) }
-  notebook
+// Its chart starts with a thing in it, so that its text has objects at every depth.
+fn charted_notebook(written: List<Entry>) -> Notebook {
+  start: List<Entry> = [:thing(:dial), :placing(Square { resident: :dad, column: :bang }, :dial)]
+  notebook_of(start + written)
 }
 
 test "a name that was never saved, anywhere in a case's notes, costs just that case" (
   first: List<Entry>,
   second: List<Entry>,
 ) {
-  kept = notebook_from(second)
+  kept = charted_notebook(second)
   expected = Salvage {
     progress: Progress { open: 7, notebooks: Map.of([kept], it => (2, it)) },
     lost: [1],
   }
 
-  for notes in with_a_strange_name(json.encode(notebook_from(first))) {
-    expect salvage(saved_text("7", ["[1,{notes}]", "[2,{json.encode(kept)}]"])) == expected
+  for notes in with_a_strange_name(json.encode(charted_notebook(first))) {
+    expect salvage(saved_text(7, [(1, notes), (2, json.encode(kept))])) == expected
   }
 }
 
 test "a name that was never saved, outside the notes, is owned up to and costs no case" (
   written: List<Entry>,
 ) {
-  progress = Progress { open: 7, notebooks: Map.of([notebook_from(written)], it => (2, it)) }
+  progress = Progress { open: 7, notebooks: Map.of([charted_notebook(written)], it => (2, it)) }
   text = json.encode(progress)
   expect salvage(text) is none
   for stray in [`"x":null`, `"Open":1`, `"":[]`, `"\ud800":1`, `"x":1,"x":2`, `"things":["dial"]`] {
@@ -129,10 +123,10 @@ test "a name that was never saved, outside the notes, is owned up to and costs n
 
 test "what an earlier page could read with nothing lost is still sound" {
   notes = each(`{}`, `{"things":null}`, `{"accused":null}`, `{"chart":{}}`, `{"th\u0069ngs":[]}`)
-  expect salvage(saved_text(each("1", "1.0"), ["[1,{notes}]"])) is none
+  expect salvage(saved_text_of(each("1", "1.0"), ["[1,{notes}]"])) is none
 }
 
-fn notice_for(entries: [Text]) -> Text? { salvage(saved_text("0", entries))?.notice() }
+fn notice_for(entries: [Text]) -> Text? { salvage(saved_text_of("0", entries))?.notice() }
 
 test "the notice names every case that starts afresh, and comes only if notes were lost" {
   expect notice_for([`[1,{}]`]) is none
@@ -150,12 +144,12 @@ test "a case is begun by a reading, a quirk, a belief or an accusation, and they
     `[10,{"accused":"pip"}]`, `[1,{"footprints":["radio"]}]`, `[3,{}]`, `[4,{"believed":[]}]`,
   ]
 
-  expect json.decode<Progress>(saved_text("7", notes.map(it => Text(it)))).begun()
+  expect json.decode<Progress>(saved_text_of("7", notes.map(it => Text(it)))).begun()
     == [1, 2, 10, 100, 999]
   expect Progress {}.begun() == []
 }
 
 test "notes under a number that's no case's get no row" {
   stray = each(0, -3, 1000)
-  expect json.decode<Progress>(saved_text("1", ["[{stray}," + `{"accused":"dad"}]`])).begun() == []
+  expect json.decode<Progress>(saved_text(1, [(stray, `{"accused":"dad"}`)])).begun() == []
 }

@@ -3,11 +3,10 @@ import ../rules/invent { invent_case, last_case }
 import ../rules/things { Thing }
 import ./chart { Square }
 import ./notebook { Entry }
+import ./samples { notebook_of, reading_everything }
 
 fn standing_after(case: Case, entries: [Entry]) -> Standing {
-  var notebook = Notebook()
-  for entry in entries { notebook.write(entry) }
-  standing_in(case, notebook)
+  standing_in(case, notebook_of(entries))
 }
 
 fn closed(stars: Size, right: Size, settled: Size) -> Standing {
@@ -17,7 +16,7 @@ fn closed(stars: Size, right: Size, settled: Size) -> Standing {
 // She reads every thing, and puts the right one in each settled square.
 fn retracing(case: Case) -> List<Entry> {
   settled = answers_of(case, Heat.of(case).marks).filter(it => it.is_settled)
-  Thing.all.map(it => Entry.thing(it)) + settled.map(it => Entry.placing(it.square, it.touch.thing))
+  reading_everything() + settled.map(it => Entry.placing(it.square, it.touch.thing))
 }
 
 test "case 1 has two stars for a right chart and the wrong name, or the other way round" {
@@ -63,9 +62,8 @@ test "in every case, the alibis' star says no more before the accusation than he
     case = invent_case(number)
     for logged in [[], case.evening.quirks] {
       for unread in Thing.all {
-        var notebook = Notebook()
-        for thing in Thing.all.filter(it => it != unread) { notebook.write(:thing(thing)) }
-        for quirk in logged { notebook.write(:quirk(quirk)) }
+        read = reading_everything().filter(it => it != :thing(unread))
+        notebook = notebook_of(read + logged.map(it => Entry.quirk(it)))
         expect notebook.has_earned(:alibis, case, []) == shows_three_alibis(notebook.readings(case))
       }
     }

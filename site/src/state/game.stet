@@ -14,7 +14,9 @@ const saved_key = "house-in-heat"
 // What's salvaged stands in for a damaged text. At her next save it takes that text's place, and
 // the slot keeps the text aside.
 var salvaged = if Storage.get(:local, saved_key) is some(text) { salvage(text) } else { none }
-live progress = storage.slot(saved_key, @salvaged?.progress else Progress {}, from_text: read_progress)
+
+live progress =
+  storage.slot(saved_key, @salvaged?.progress else Progress {}, from_text: read_progress)
 
 // A damaged text that she needn't be told about again.
 var known_damage = if @salvaged is none { none } else { Storage.get(:local, saved_key) }
