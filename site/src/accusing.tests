@@ -1,18 +1,16 @@
 // Naming the culprit, and moving between cases. Case 1 is Dad's doing, and case 2 is Juno's.
 import test_tabs { BoundingBox, BrowserTab, css, open_tab, wait }
-import ./helpers { accuse, click_place, open_house, open_saved, read_things }
+import ./helpers { accuse, click_place, hall_pipe, open_house, open_saved, read_things, stars }
 import ./play/samples { saved_text }
 import ./rules/household { Resident }
 import ./rules/space { point }
 
 with test_tabs
 
-fn stars(tab: BrowserTab) -> List<Text> { tab.texts(css(".merits .is-earned")) }
-
 test "a thorough player earns the first three stars, and goes on to a fresh case" {
   set_time_limit(2m)
   tab = open_house()
-  click_place(tab, :hall, point(520, 525))
+  click_place(tab, :hall, hall_pipe)
   click_place(tab, :study, point(1005, 566, 170))
   click_place(tab, :kitchen, point(215, 185))
   read_things(tab, [:dial, :basin, :biscuit_jar, :armchair])

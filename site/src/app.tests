@@ -1,7 +1,6 @@
 // The page as a whole. Each of its parts has a file of tests beside this one.
 import test_tabs { css }
-import ./helpers { accuse, open_house, pixel_of, thermal_view }
-import ./rules/space { point }
+import ./helpers { accuse, hall_pipe, open_house, pixel_of, thermal_view }
 
 with test_tabs
 
@@ -9,7 +8,7 @@ test "both screens fit a phone, where a tap logs a quirk" {
   set_time_limit(2m)
   tab = open_house()
   tab.resize(360, 740)
-  (x, y) = pixel_of(tab, :hall, point(520, 525))
+  (x, y) = pixel_of(tab, :hall, hall_pipe)
   tab.finger_down(css(thermal_view), x, y)
   tab.finger_up()
   tab.click("Read the thermostat dial")

@@ -1,12 +1,13 @@
 // The second half of a press that closes a dialog, which does nothing. test/slow_phone.py tries it
 // on a slow page.
+import json
 import test_tabs { BrowserTab, css, wait }
 import ./helpers {
-  Pointer, choice, click_place, middle_in_window, open_saved, position_of, press_at, saved_key,
-  square, with_read,
+  Pointer, choice, click_place, first_cases, hall_pipe, middle_in_window, open_by_touch, open_saved,
+  pixel_of, position_of, press_at, saved_key, snapshot_of, square, thermal_view, with_read,
 }
+import ./play/progress { Progress }
 import ./play/samples { saved_text }
-import ./rules/space { point }
 import ./rules/things { Thing }
 
 with test_tabs
@@ -31,7 +32,7 @@ test "a double click on a choice for the chart logs nothing and walks nowhere" {
     expect tab.is_visible("0 of 3") and position_of(tab) == start
   }
 
-  click_place(tab, :hall, point(520, 525))
+  click_place(tab, :hall, hall_pipe)
   expect tab.is_visible("1 of 3")
 }
 
@@ -50,22 +51,17 @@ test "a double click on “Start over” leaves a case with no notes" {
   expect tab.is_visible("You haven't begun a case yet.")
 }
 
-// What's saved, where she is, and all that the page says apart from the crosshair's figures.
-fn state_of(tab: BrowserTab) -> List<Text> {
-  place = if tab.count(css(".you")) == 0 { none } else { position_of(tab) }
-  [tab.stored(:local, saved_key) else "", place else ""]
-    + tab.texts(css(".case-name, .finding, .controls, .notebook, dialog, :focus:not(main)"))
-}
+fn focused(tab: BrowserTab) -> List<Text> { tab.texts(css(":focus:not(main)")) }
 
 fn press_twice(tab: BrowserTab, pointer: Pointer, place: (F64, F64)) {
   wait(1s)
   press_at(tab, pointer, place)
   wait(200ms)
   expect tab.count(css("dialog")) == 0
-  after_one = state_of(tab)
+  after_one = (snapshot_of(tab), focused(tab))
   press_at(tab, pointer, place)
   wait(1s)
-  expect (place, state_of(tab)) == (place, after_one)
+  expect (place, (snapshot_of(tab), focused(tab))) == (place, after_one)
 }
 
 test "whichever button closes whichever dialog, a second press adds nothing to the first" {
@@ -161,4 +157,44 @@ test "a press that leaves its dialog open has no second half, and a key is never
   tab.double_click("Back to the house")
   tab.press_in("Believe Pip", "space")
   expect tab.is_checked("Believe Pip")
+}
+
+fn progress_in(tab: BrowserTab) -> Progress {
+  json.decode<Progress>(tab.stored(:local, saved_key) else panic("she has notes"))
+}
+
+test "using the list changes no notes, even if a double click's second half is on the house" {
+  set_time_limit(3m)
+  tab = open_saved(first_cases(10, `{"things":["radio"]}`))
+  (before, start) = (progress_in(tab), tab.bounding_box(css(".you")))
+  for number in 1..=10 {
+    wait(1s)
+    tab.double_click(css(".case-name"))
+    wait(1s)
+    tab.double_click(css(".case-list tbody tr:nth-child({number}) .row-link"))
+    expect progress_in(tab) == Progress { ..before, open: number }
+    expect tab.bounding_box(css(".you")) == start
+  }
+}
+
+test "a double tap on the row over a hot pipe doesn't log it, though a later tap does" {
+  set_time_limit(2m)
+  tab = open_by_touch(360, 740)
+  tab.store(:local, saved_key, first_cases(10, `{"things":["radio"]}`))
+  before = progress_in(tab).notebooks
+  picture = tab.bounding_box(css(thermal_view))
+  (x, y) = pixel_of(tab, :hall, hall_pipe)
+  tab.click(css(".case-name"))
+  wait(1s)
+  list = tab.bounding_box(css(".case-list"))
+  tab.finger_down(css(".case-list"), picture.x + x - list.x, picture.y + y - list.y)
+  tab.finger_up()
+  for pause in [200ms, 1s] {
+    wait(pause)
+    expect not tab.is_visible("Your cases") and progress_in(tab).notebooks == before
+    tab.finger_down(css(thermal_view), x, y)
+    tab.finger_up()
+  }
+
+  expect tab.count(css(".quirk.is-logged")) == 1
 }

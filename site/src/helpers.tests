@@ -1,18 +1,22 @@
 // Steps that the page's tests share.
 import json
-import test_tabs { BrowserTab, css, open_blank_tab, wait }
+import test_tabs { BoundingBox, BrowserTab, css, open_blank_tab, wait }
 import ./play/chart { Column }
 import ./play/samples { saved_text }
 import ./play/walker { Walker }
 import ./play/words { capitalized }
 import ./rules/household { Resident }
 import ./rules/rooms { Room }
-import ./rules/space { Point }
+import ./rules/space { Point, point }
 import ./rules/things { Thing }
 
 pub const thermal_view = ".viewfinder canvas"
 
 pub const saved_key = "house-in-heat"
+
+// In case 1, these are on the hall's hot pipe, and on bare floor. Both are in view as she arrives.
+pub const hall_pipe = point(520, 525)
+pub const hall_floor = point(605, 485)
 
 // A saved text in which only the open case has notes.
 pub fn with_read(number: Int, things: [Thing]) -> Text {
@@ -57,6 +61,33 @@ pub fn open_saved(
 // Where she stands and which way she faces, as the plan shows it.
 pub fn position_of(tab: BrowserTab) -> Text? { tab.attribute(css(".you"), "style") }
 
+pub fn stars(tab: BrowserTab) -> List<Text> { tab.texts(css(".merits .is-earned")) }
+
+// What a press may have done, whichever way she faces. `words` is all that the page says, apart
+// from what's on the picture.
+pub data Outcome { saved: Text?, place: List<Text>, words: List<Text> }
+
+// The dial's ring, if she can see it, shows her tilt, and any scroll or zoom of the page.
+pub data Snapshot { outcome: Outcome, position: Text?, dial: BoundingBox? }
+
+pub fn snapshot_of(tab: BrowserTab) -> Snapshot {
+  // A closed case has no plan.
+  position = if tab.count(css(".verdict")) == 0 { position_of(tab) } else { none }
+  styles = (position else "").split(';').list().map(it => Text(it.trim()))
+  outcome = Outcome {
+    saved: tab.stored(:local, saved_key),
+    place: styles.filter(it => it.ends_with("%")).sorted(),
+    words: tab.texts(css(".case-name, .finding, .controls, .notebook, dialog")),
+  }
+
+  ring = "Read the thermostat dial"
+  Snapshot {
+    outcome,
+    position,
+    dial: if tab.is_visible(ring) { tab.bounding_box(ring) } else { none },
+  }
+}
+
 pub fn read_things(tab: BrowserTab, things: [Thing]) {
   for thing in things {
     tab.click("Go to the {thing.room.label}")
@@ -97,6 +128,28 @@ pub fn pixel_of(tab: BrowserTab, room: Room, place: Point) -> (F64, F64) {
   (x, y) = walker.camera().project(place) else panic("it's behind her")
   picture = tab.bounding_box(css(thermal_view))
   (x * picture.width, y * picture.height)
+}
+
+// Each kind of thing that a press can land on in case 1. Only one on the wall does nothing.
+pub type Spot = floor | quirk | wall | ring | footprint | plan
+
+// Where a spot is in the window. All but the footprint, which this takes her to, are in the hall.
+pub fn find(tab: BrowserTab, spot: Spot) -> (F64, F64) {
+  picture = tab.bounding_box(css(thermal_view))
+  (x, y) = match spot {
+    :floor => pixel_of(tab, :hall, hall_floor)
+    :quirk => pixel_of(tab, :hall, hall_pipe)
+    :wall => (picture.width / 2.0, picture.height / 3.0)
+    :ring => return middle_in_window(tab, "Read the thermostat dial")
+    :plan => return middle_in_window(tab, "Go to the kitchen")
+    :footprint => {
+      read_things(tab, [:toy_chest])
+      tab.click("Go to the footprint")
+      return middle_in_window(tab, "Read the footprint by the toy chest")
+    }
+  }
+
+  (picture.x + x, picture.y + y)
 }
 
 pub fn click_place(tab: BrowserTab, room: Room, place: Point) {

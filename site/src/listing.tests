@@ -4,14 +4,12 @@ import test_tabs { BrowserTab, css, open_tab, wait }
 import ./heat/heat { Heat }
 import ./helpers {
   accuse, all_read, fill_in, fill_in_case_1, first_cases, open_by_touch, open_house, open_saved,
-  pixel_of, position_of, press_each, read_things, saved_key, thermal_view,
+  pixel_of, position_of, press_each, read_things, saved_key, stars, thermal_view,
 }
 import ./play/notebook { Entry }
-import ./play/progress { Progress }
 import ./play/samples { notebook_of, reading_everything, saved_text }
 import ./play/settling { answers_of }
 import ./rules/invent { invent_case }
-import ./rules/space { point }
 
 with test_tabs
 
@@ -29,9 +27,9 @@ fn marked(tab: BrowserTab) -> List<Text> { tab.texts(css(".row-link[aria-current
 fn rows(tab: BrowserTab) -> List<Text> {
   (names, standings) = (tab.texts(css(".row-link")), tab.texts(css(".standing")))
   List.filled_by(names.size, i => {
-    stars = ".case-list tbody tr:nth-child({i + 1}) .stars"
-    lit = tab.count(css("{stars} .is-earned"))
-    expect tab.name_of(css(stars)) == "{lit} of 4 stars" and tab.count(css("{stars} svg")) == 4
+    icons = ".case-list tbody tr:nth-child({i + 1}) .stars"
+    lit = tab.count(css("{icons} .is-earned"))
+    expect tab.name_of(css(icons)) == "{lit} of 4 stars" and tab.count(css("{icons} svg")) == 4
     "{names[i]}: {lit}, {standings[i]}"
   })
 }
@@ -163,7 +161,7 @@ test "seen from another case, a closed case's row has its verdict's stars and sc
 
   accuse(tab, if is_right { :pip } else { :dad })
   score = if is_right { "10 of 10 right" } else { "8 of 10 right" }
-  expect tab.count(css(".merits .is-earned")) == 2 and tab.texts(css("#retraced small")) == [score]
+  expect stars(tab).size == 2 and tab.texts(css("#retraced small")) == [score]
   for _ in 0..2 { tab.click("Next case") }
   open_list(tab)
   expect rows(tab) == ["Case 1 A First Offense: 2, closed {score}"] and marked(tab) == []
@@ -234,15 +232,15 @@ test "the pages have each of the 999 cases once, and 231 of them have a star" {
   set_time_limit(5m)
   tab = open_saved(all_closed(999))
   open_list(tab)
-  var names = List<Text>(), stars = 0
+  var names = List<Text>(), lit = 0
   loop {
     names.append(listed(tab))
-    stars += tab.count(css(".stars .is-earned"))
+    lit += tab.count(css(".stars .is-earned"))
     if tab.is_disabled("Next page") { break }
     tab.click("Next page")
   }
 
-  expect names == List.filled_by(999, i => "Case {i + 1}") and stars == 231
+  expect names == List.filled_by(999, i => "Case {i + 1}") and lit == 231
 }
 
 test "at 320 pixels, each row is large enough for a finger, and nothing is cut off" {
@@ -275,46 +273,6 @@ test "opening the list stops a walk, no key moves her from it, and Escape closes
   tab.press("escape")
   wait(1s)
   expect position_of(tab) == start and not is_listing(tab) and tab.is_focused(css(case_name))
-}
-
-fn progress_in(tab: BrowserTab) -> Progress {
-  json.decode<Progress>(tab.stored(:local, saved_key) else panic("she has notes"))
-}
-
-test "looking and choosing change no notes, even if a double click's second half is on the house" {
-  set_time_limit(3m)
-  tab = open_saved(first_cases(10, `{"things":["radio"]}`))
-  (before, start) = (progress_in(tab), tab.bounding_box(css(".you")))
-  for number in 1..=10 {
-    wait(1s)
-    tab.double_click(css(case_name))
-    wait(1s)
-    tab.double_click(css(".case-list tbody tr:nth-child({number}) .row-link"))
-    expect progress_in(tab) == Progress { ..before, open: number }
-    expect tab.bounding_box(css(".you")) == start
-  }
-}
-
-test "a double tap on the row over a hot pipe doesn't log it, though a later tap does" {
-  set_time_limit(2m)
-  tab = open_by_touch(360, 740)
-  tab.store(:local, saved_key, first_cases(10, `{"things":["radio"]}`))
-  before = progress_in(tab).notebooks
-  picture = tab.bounding_box(css(thermal_view))
-  (x, y) = pixel_of(tab, :hall, point(520, 525))
-  open_list(tab)
-  wait(1s)
-  list = tab.bounding_box(css(".case-list"))
-  tab.finger_down(css(".case-list"), picture.x + x - list.x, picture.y + y - list.y)
-  tab.finger_up()
-  for pause in [200ms, 1s] {
-    wait(pause)
-    expect not is_listing(tab) and progress_in(tab).notebooks == before
-    tab.finger_down(css(thermal_view), x, y)
-    tab.finger_up()
-  }
-
-  expect tab.count(css(".quirk.is-logged")) == 1
 }
 
 test "the help says how to open the list" {

@@ -1,7 +1,7 @@
 // Taking readings and logging quirks. In case 1, Dad turned the dial 241 seconds ago, and in case
 // 2, Juno turned it 338 seconds ago.
 import test_tabs { BrowserTab, css, role, wait }
-import ./helpers { click_place, open_house, pixel_of, read_things, thermal_view }
+import ./helpers { click_place, hall_pipe, open_house, pixel_of, read_things, thermal_view }
 import ./rules/space { point }
 import ./rules/things { Thing }
 
@@ -96,7 +96,7 @@ test "a draft makes a print look older, and it's marked as skewed until the draf
 test "the picture and the meter show the pipe, and the E key logs it" {
   set_time_limit(2m)
   tab = open_house()
-  (x, y) = pixel_of(tab, :hall, point(520, 525))
+  (x, y) = pixel_of(tab, :hall, hall_pipe)
   (bare_x, bare_y) = pixel_of(tab, :hall, point(520, 386, 200))
   expect tab.color_at(css(thermal_view), x, y).r > 240
   expect tab.color_at(css(thermal_view), bare_x, bare_y).r < 100
@@ -132,12 +132,6 @@ test "whom she believes is kept, and can be changed" {
   tab.click("Believe Pip")
   tab.reload()
   expect tab.is_checked("Believe Gran") and not tab.is_checked("Believe Pip")
-}
-
-test "saved notes that can't be read give a fresh first case" {
-  set_time_limit(2m)
-  tab = open_house(case_number: 5000)
-  expect tab.has_text(css(".advice"), "Read its dial") and tab.is_visible("0 of 3")
 }
 
 test "a reading's card has a photo, and says how its warmth gives its age" {

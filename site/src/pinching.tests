@@ -1,7 +1,9 @@
 // Two fingers on the picture, which do nothing.
 import test_tabs { BrowserTab, css, wait }
-import ./helpers { open_by_touch, open_house, pixel_of, position_of, saved_key, thermal_view }
-import ./rules/space { point }
+import ./helpers {
+  Spot, find, hall_pipe, open_by_touch, open_house, pixel_of, position_of, snapshot_of,
+  thermal_view,
+}
 
 with test_tabs
 
@@ -24,30 +26,10 @@ test "a pinch with the second finger still doesn't walk her, though a tap there 
 }
 
 // Each of these does something when it's tapped. On a tablet, the plan lies over the picture.
-type Spot = floor | quirk | ring | plan
+const spots: List<Spot> = [:floor, :quirk, :ring, :plan]
 
-const scene = ".scene"
-
-fn place_of(tab: BrowserTab, spot: Spot) -> (F64, F64) {
-  match spot {
-    :floor => pixel_of(tab, :hall, point(605, 485))
-    :quirk => pixel_of(tab, :hall, point(520, 525))
-    :ring => middle_of(tab, "Read the thermostat dial")
-    :plan => middle_of(tab, "Go to the kitchen")
-  }
-}
-
-fn middle_of(tab: BrowserTab, target: Str) -> (F64, F64) {
-  (box, frame) = (tab.bounding_box(target), tab.bounding_box(css(scene)))
-  (box.x + box.width / 2.0 - frame.x, box.y + box.height / 2.0 - frame.y)
-}
-
-// The ring shows her tilt, and any scroll or zoom of the page.
-fn state_of(tab: BrowserTab) -> Text {
-  if not tab.is_visible("Read the thermostat dial") { return "she can't see the dial" }
-  ring = tab.bounding_box("Read the thermostat dial")
-  "{position_of(tab) else ""} {ring.x} {ring.y} {tab.stored(:local, saved_key) else ""}"
-}
+// A finger's place is measured from this element's corner, which is the window's.
+const window = "html"
 
 // What can follow once fingers 1 and 2 are down. A finger that lands goes on the second's spot.
 type Step = slide(Int) | lift(Int) | land(Int)
@@ -65,30 +47,30 @@ const endings: List<List<Step>> = [
 
 test "wherever two fingers land, and whatever they do next, nothing happens until all have lifted" {
   set_time_limit(10m)
-  first = each(Spot.floor, :quirk, :ring, :plan)
+  first = each(spots)
   tab = open_by_touch(800, 1000)
-  start = state_of(tab)
-  (first_x, first_y) = place_of(tab, first)
-  for second in Spot.all {
-    (x, y) = place_of(tab, second)
+  start = snapshot_of(tab)
+  (first_x, first_y) = find(tab, first)
+  for second in spots {
+    (x, y) = find(tab, second)
     for ending in endings {
-      tab.finger_down(css(scene), first_x - 3.0, first_y, finger: 1)
-      tab.finger_down(css(scene), x + 3.0, y, finger: 2)
+      tab.finger_down(css(window), first_x - 3.0, first_y, finger: 1)
+      tab.finger_down(css(window), x + 3.0, y, finger: 2)
       for step in ending {
         match step {
-          :slide(finger) => tab.finger_move(css(scene), 650.0, 120.0, finger: finger)
+          :slide(finger) => tab.finger_move(css(thermal_view), 650.0, 120.0, finger: finger)
           :lift(finger) => tab.finger_up(finger: finger)
-          :land(finger) => tab.finger_down(css(scene), x, y + 3.0, finger: finger)
+          :land(finger) => tab.finger_down(css(window), x, y + 3.0, finger: finger)
         }
       }
 
-      expect (second, ending, state_of(tab)) == (second, ending, start)
+      expect (second, ending, snapshot_of(tab)) == (second, ending, start)
     }
   }
 
-  tab.finger_down(css(scene), first_x, first_y)
+  tab.finger_down(css(window), first_x, first_y)
   tab.finger_up()
-  expect state_of(tab) != start
+  expect snapshot_of(tab) != start
 }
 
 fn put_two_fingers_down(tab: BrowserTab) {
@@ -99,8 +81,8 @@ fn put_two_fingers_down(tab: BrowserTab) {
 test "during a pinch, the keys and the mouse do nothing either, and an interruption ends it" {
   set_time_limit(2m)
   tab = open_house()
-  start = state_of(tab)
-  (x, y) = place_of(tab, :quirk)
+  start = snapshot_of(tab)
+  (x, y) = pixel_of(tab, :hall, hall_pipe)
   put_two_fingers_down(tab)
   tab.point_at(css(thermal_view), x, y)
   tab.press("e")
@@ -109,7 +91,7 @@ test "during a pinch, the keys and the mouse do nothing either, and an interrupt
   tab.key_down("w")
   wait(500ms)
   tab.key_up("w")
-  expect state_of(tab) == start
+  expect snapshot_of(tab) == start
 
   tab.cancel_touch()
   tab.tap("Read the thermostat dial")
@@ -134,7 +116,7 @@ test "a finger whose ring or picture goes from under it doesn't count once it ha
   tab = open_house()
   tab.finger_down("Read the thermostat dial", 29.0, 29.0)
   tab.press_in("Go to the kitchen", "enter")
-  tab.finger_move(css(scene), 1000.0, 700.0)
+  tab.finger_move(css(thermal_view), 1000.0, 700.0)
   tab.finger_up()
   tab.finger_down("Read the fridge door", 29.0, 29.0, finger: 2)
   tab.finger_up(finger: 2)

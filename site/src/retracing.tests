@@ -3,6 +3,7 @@ import json
 import test_tabs { BrowserTab, css, wait }
 import ./helpers {
   accuse, all_read, fill_in, fill_in_case_1, open_house, open_saved, read_things, saved_key, square,
+  stars,
 }
 import ./play/chart { Column }
 import ./rules/household { Resident }
@@ -10,8 +11,6 @@ import ./rules/sources { Quirk }
 import ./rules/things { Thing }
 
 with test_tabs
-
-fn stars(tab: BrowserTab) -> List<Text> { tab.texts(css(".merits .is-earned")) }
 
 fn true_square(name: Str) -> Text { css(".true-square", showing: name) }
 

@@ -1,7 +1,7 @@
 // Opening the notes that were saved before.
 import json
 import test_tabs { BrowserTab, css, open_tab, wait }
-import ./helpers { first_cases, open_saved, read_things, saved_key, square }
+import ./helpers { first_cases, open_house, open_saved, read_things, saved_key, square, stars }
 import ./play/samples { saved_text }
 import ./rules/household { Resident }
 
@@ -49,7 +49,7 @@ test "notes from before there was a chart keep their stars, and miss the fourth"
     (2, `{"things":["radio"],"quirks":[],"believed":[],"accused":null}`),
   ]))
   expect tab.is_visible("Yes, it was Dad.") and notices(tab) == []
-  expect tab.texts(css(".merits .is-earned")) == ["Named the culprit"]
+  expect stars(tab) == ["Named the culprit"]
   expect tab.count(css(".merits li")) == 4
   tab.click("Next case")
   expect tab.count(css(".square.is-empty")) == 12
@@ -99,6 +99,9 @@ test "a bad number for the open case opens case 1, and costs no notes" {
   expect tab.is_visible("Yes, it was Dad.") and notices(tab) == []
   expect read_in_next(tab) == ["Thermostat dial"] and read_in_next(tab) == ["Thermostat dial"]
   expect tab.stored(:local, "{saved_key}.unread") == three_notebooks(5000, "dial")
+
+  fresh = open_house(case_number: 5000)
+  expect fresh.has_text(css(".advice"), "Read its dial") and fresh.is_visible("0 of 3")
 }
 
 test "if nothing can be read, she starts afresh and is told, as she isn't on a first visit" {

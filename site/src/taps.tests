@@ -2,7 +2,7 @@
 import test_tabs { BrowserTab, css, wait }
 import ./heat/heat { Heat }
 import ./helpers {
-  Pointer, middle_in_window, open_by_touch, open_saved, position_of, press_at, saved_key,
+  Pointer, Spot, find, open_by_touch, open_saved, position_of, press_at, saved_key, snapshot_of,
   thermal_view,
 }
 import ./picture/camera { aspect }
@@ -24,13 +24,6 @@ test "with less motion, a tap on the floor doesn't read the ring that the walk b
   expect position_of(tab) != start and tab.stored(:local, saved_key) is none
   tab.tap("Read the biscuit jar")
   expect tab.texts(css(".reading b")) == ["Biscuit jar"]
-}
-
-// Where she stands, whichever way she faces, and what's saved.
-fn outcome(tab: BrowserTab) -> (List<Text>, Text?) {
-  style = position_of(tab) else panic("the plan has her dot")
-  place = style.split(';').list().map(it => Text(it.trim())).filter(it => it.ends_with("%"))
-  (place.sorted(), tab.stored(:local, saved_key))
 }
 
 // Places in a room's picture, as fractions, that are clear of every ring and on the floor, but
@@ -72,7 +65,7 @@ test "wherever a walk leaves a ring under her finger, her tap does just what a c
         tab.store(:local, saved_key, `{"open":1}`)
         tab.click("Go to the {room.label}")
         press_at(tab, pointer, place)
-        outcome(tab)
+        snapshot_of(tab).outcome
       })
 
       expect (room, place, outcomes[0]) == (room, place, outcomes[1])
@@ -83,45 +76,25 @@ test "wherever a walk leaves a ring under her finger, her tap does just what a c
   expect tried >= 4
 }
 
-type Spot = floor | quirk | wall | ring | footprint | plan
-
-// This takes her to where the spot can be seen.
-fn find(tab: BrowserTab, spot: Spot) -> (F64, F64) {
-  match spot {
-    :floor => (500.0, 520.0)
-    :quirk => (605.0, 450.0)
-    :wall => (430.0, 229.0)
-    :ring => middle_in_window(tab, "Read the thermostat dial")
-    :plan => middle_in_window(tab, "Go to the kitchen")
-    :footprint => {
-      for label in ["Go to the bedroom", "Read the toy chest", "Go to the footprint"] {
-        tab.click(label)
-      }
-
-      middle_in_window(tab, "Read the footprint by the toy chest")
-    }
-  }
-}
-
 // The first turn brings the dial to the spot on the wall, and the second takes every ring out of
 // view.
 test "however the view moves under a finger, its tap does what it would have in a still view" {
   set_time_limit(5m)
-  spot = each(Spot.floor, :quirk, :wall, :ring, :footprint, :plan)
+  spot = each(Spot.all)
   tab = open_saved(none)
   outcomes = [0ms, 200ms, 900ms].map(turning => {
     tab.store(:local, saved_key, none)
     tab.reload()
     (x, y) = find(tab, spot)
     wait(1s)
-    before = outcome(tab)
+    before = snapshot_of(tab).outcome
     tab.finger_down(css("html"), x, y)
     tab.key_down("left")
     wait(turning)
     tab.key_up("left")
     tab.finger_up()
-    expect (turning, outcome(tab) == before) == (turning, spot == :wall)
-    outcome(tab)
+    expect (turning, snapshot_of(tab).outcome == before) == (turning, spot == :wall)
+    snapshot_of(tab).outcome
   })
 
   expect outcomes[1] == outcomes[0] and outcomes[2] == outcomes[0]

@@ -1,6 +1,6 @@
 // Getting about the house.
 import test_tabs { BoundingBox, BrowserTab, css, wait }
-import ./helpers { click_place, open_house, pixel_of, position_of, thermal_view }
+import ./helpers { click_place, hall_floor, open_house, pixel_of, position_of, thermal_view }
 import ./rules/space { point }
 
 with test_tabs
@@ -66,7 +66,7 @@ test "a drag that's interrupted does nothing more, and picks nothing" {
 test "a click on the floor walks her there" {
   set_time_limit(2m)
   tab = open_house()
-  click_place(tab, :hall, point(605, 485))
+  click_place(tab, :hall, hall_floor)
   expect position_of(tab)?.contains("left: 50.42%; top: 50.52%") == true
 }
 
