@@ -1,6 +1,8 @@
 // Naming the culprit, and moving between cases. Case 1 is Dad's doing, and case 2 is Juno's.
 import test_tabs { BoundingBox, BrowserTab, css, open_tab, wait }
-import ./helpers { accuse, click_place, hall_pipe, open_house, open_saved, read_things, stars }
+import ./helpers {
+  accuse, click_place, hall_pipe, open_house, open_saved, read_things, stars, wait_between_presses,
+}
 import ./play/samples { saved_text }
 import ./rules/household { Resident }
 import ./rules/space { point }
@@ -74,7 +76,7 @@ test "a second press on the accusation doesn't wipe the case" {
   tab.resize(360, 640)
   read_things(tab, [:dial, :basin, :biscuit_jar, :armchair])
   tab.click("Accuse Dad")
-  wait(1s)
+  wait_between_presses()
   tab.hover("It was Dad")
   for _ in 0..2 {
     tab.pointer_down()
@@ -94,7 +96,7 @@ test "more presses on the accusation don't wipe the case either, though she stil
   for presses in [2, 3, 4, 6] {
     read_things(tab, [:dial])
     tab.click("Accuse Dad")
-    wait(1s)
+    wait_between_presses()
     tab.hover("It was Dad")
     for _ in 0..presses {
       tab.pointer_down()
@@ -163,8 +165,7 @@ test "Enter, however often it's pressed, wipes nothing, though the keyboard or a
 
   tab.resize(360, 640)
   for label in ["Accuse Dad", "It was Dad", "Start this one over", "Start over"] {
-    // The page's runtime ignores a press that comes straight after another in the same place.
-    wait(1s)
+    wait_between_presses()
     tab.tap(label)
   }
 

@@ -2,7 +2,7 @@
 import test_tabs { BrowserTab, css, open_tab, wait }
 import ./helpers {
   accuse, all_read, choice, fill_in, open_by_touch, open_house, open_saved, position_of, press_each,
-  read_things, square,
+  read_things, square, wait_for_any_effect,
 }
 import ./play/chart { Column }
 import ./rules/household { Resident }
@@ -100,7 +100,7 @@ test "choosing stops a walk, and a double click on a square chooses nothing" {
   start = position_of(tab)
   tab.key_up("w")
   tab.press("escape")
-  wait(1s)
+  wait_for_any_effect()
   expect position_of(tab) == start and filled(tab) == []
 }
 

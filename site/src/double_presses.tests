@@ -2,10 +2,7 @@
 // on a slow page.
 import json
 import test_tabs { BrowserTab, css, wait }
-import ./helpers {
-  Pointer, choice, click_place, first_cases, hall_pipe, middle_in_window, open_by_touch, open_saved,
-  pixel_of, position_of, press_at, saved_key, snapshot_of, square, thermal_view, with_read,
-}
+import ./helpers { Pointer, choice, click_place, first_cases, hall_pipe, middle_in_window, open_by_touch, open_saved, pixel_of, position_of, press_at, saved_key, snapshot_of, square, thermal_view, wait_between_presses, wait_for_any_effect, with_read }
 import ./play/progress { Progress }
 import ./play/samples { saved_text }
 import ./rules/things { Thing }
@@ -25,9 +22,9 @@ test "a double click on a choice for the chart logs nothing and walks nowhere" {
   start = position_of(tab)
   for thing in [Thing.armchair, :basin] {
     tab.click(square(:gran, :before))
-    wait(1s)
+    wait_between_presses()
     tab.double_click(choice(thing))
-    wait(1s)
+    wait_for_any_effect()
     expect tab.texts(square(:gran, :before)) == [thing.label]
     expect tab.is_visible("0 of 3") and position_of(tab) == start
   }
@@ -43,9 +40,9 @@ test "a double click on “Start over” leaves a case with no notes" {
   tab = open_saved(closed)
   tab.resize(width, height)
   tab.click("Start this one over")
-  wait(1s)
+  wait_between_presses()
   tab.double_click("Start over")
-  wait(1s)
+  wait_for_any_effect()
   expect tab.is_visible("0 of 3") and position_of(tab) == start
   tab.click(css(".case-name"))
   expect tab.is_visible("You haven't begun a case yet.")
@@ -54,13 +51,13 @@ test "a double click on “Start over” leaves a case with no notes" {
 fn focused(tab: BrowserTab) -> List<Text> { tab.texts(css(":focus:not(main)")) }
 
 fn press_twice(tab: BrowserTab, pointer: Pointer, place: (F64, F64)) {
-  wait(1s)
+  wait_between_presses()
   press_at(tab, pointer, place)
   wait(200ms)
   expect tab.count(css("dialog")) == 0
   after_one = (snapshot_of(tab), focused(tab))
   press_at(tab, pointer, place)
-  wait(1s)
+  wait_for_any_effect()
   expect (place, (snapshot_of(tab), focused(tab))) == (place, after_one)
 }
 
@@ -133,7 +130,7 @@ test "a press is the second half just if it begins within half a second and 30 p
   for (second, is_second_half) in seconds {
     tab.reload()
     tab.click(css(".case-name"))
-    wait(1s)
+    wait_between_presses()
     press_at(tab, pointer, (x, y))
     wait(second.pause)
     press_at(tab, pointer, (x + second.across, y + second.down), held_for: second.held_for)
@@ -145,7 +142,7 @@ test "a press that leaves its dialog open has no second half, and a key is never
   set_time_limit(2m)
   tab = open_saved(none)
   tab.click("How to play")
-  wait(1s)
+  wait_between_presses()
   press_at(tab, :mouse, (520.0, 520.0))
   tab.press("escape")
   start = position_of(tab)
@@ -153,7 +150,7 @@ test "a press that leaves its dialog open has no second half, and a key is never
   expect position_of(tab) != start
 
   tab.click("How to play")
-  wait(1s)
+  wait_between_presses()
   tab.double_click("Back to the house")
   tab.press_in("Believe Pip", "space")
   expect tab.is_checked("Believe Pip")
@@ -168,9 +165,9 @@ test "using the list changes no notes, even if a double click's second half is o
   tab = open_saved(first_cases(10, `{"things":["radio"]}`))
   (before, start) = (progress_in(tab), tab.bounding_box(css(".you")))
   for number in 1..=10 {
-    wait(1s)
+    wait_between_presses()
     tab.double_click(css(".case-name"))
-    wait(1s)
+    wait_between_presses()
     tab.double_click(css(".case-list tbody tr:nth-child({number}) .row-link"))
     expect progress_in(tab) == Progress { ..before, open: number }
     expect tab.bounding_box(css(".you")) == start
@@ -185,7 +182,7 @@ test "a double tap on the row over a hot pipe doesn't log it, though a later tap
   picture = tab.bounding_box(css(thermal_view))
   (x, y) = pixel_of(tab, :hall, hall_pipe)
   tab.click(css(".case-name"))
-  wait(1s)
+  wait_between_presses()
   list = tab.bounding_box(css(".case-list"))
   tab.finger_down(css(".case-list"), picture.x + x - list.x, picture.y + y - list.y)
   tab.finger_up()

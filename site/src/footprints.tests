@@ -1,8 +1,6 @@
 // The two clues to whose print is whose.
 import test_tabs { BrowserTab, becomes_true, css, wait }
-import ./helpers {
-  accuse, click_place, open_by_touch, open_house, position_of, read_things, thermal_view,
-}
+import ./helpers { accuse, click_place, open_by_touch, open_house, position_of, read_things, thermal_view, wait_between_presses, wait_until_drawn }
 import ./rules/space { point }
 import ./rules/things { Thing }
 
@@ -139,11 +137,11 @@ test "on a phone, a finger reaches every footprint in case 1, and the picture co
   tab = open_by_touch(320, 640)
   for thing in [Thing.toy_chest, :radio, :armchair, :piano, :cabinet, :window_seat] {
     for label in ["Go to the {thing.room.label}", "Read the {thing.label}", "Go to the footprint"] {
-      wait(1s)
+      wait_between_presses()
       tab.tap(label)
     }
 
-    wait(1s)
+    wait_until_drawn()
     expect 0.0 <= tab.bounding_box(css(thermal_view)).y.round() < 640.0 - 190.0
     tab.tap("Read the footprint by the {thing.label}")
   }

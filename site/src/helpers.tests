@@ -58,6 +58,16 @@ pub fn open_saved(
   tab
 }
 
+// The page drops a press that comes straight after another in the same place, as the second half of
+// a double press.
+pub fn wait_between_presses() { wait(1s) }
+
+// This is long enough for a walk, a replay or a late click to show, if there were one.
+pub fn wait_for_any_effect() { wait(1s) }
+
+// The picture takes a moment to sharpen, a dialog or a notice to fade, and the page to scroll.
+pub fn wait_until_drawn() { wait(1s) }
+
 // Where she stands and which way she faces, as the plan shows it.
 pub fn position_of(tab: BrowserTab) -> Text? { tab.attribute(css(".you"), "style") }
 
@@ -205,8 +215,7 @@ fn press_by_keys(tab: BrowserTab, target: Str) {
 
 pub fn press_each(tab: BrowserTab, is_phone: Bool, targets: [Text]) {
   for target in targets {
-    // The page's runtime ignores a press that comes straight after another in the same place.
-    wait(1s)
+    wait_between_presses()
     if is_phone { tab.tap(target) } else { press_by_keys(tab, target) }
     expect not tab.overflows_horizontally(css("html, dialog, dialog ul"))
   }

@@ -2,10 +2,7 @@
 import json
 import test_tabs { BrowserTab, css, open_tab, wait }
 import ./heat/heat { Heat }
-import ./helpers {
-  accuse, all_read, fill_in, fill_in_case_1, first_cases, open_by_touch, open_house, open_saved,
-  pixel_of, position_of, press_each, read_things, saved_key, stars, thermal_view,
-}
+import ./helpers { accuse, all_read, fill_in, fill_in_case_1, first_cases, open_by_touch, open_house, open_saved, pixel_of, position_of, press_each, read_things, saved_key, stars, thermal_view, wait_for_any_effect, wait_until_drawn }
 import ./play/notebook { Entry }
 import ./play/samples { notebook_of, reading_everything, saved_text }
 import ./play/settling { answers_of }
@@ -250,7 +247,7 @@ test "at 320 pixels, each row is large enough for a finger, and nothing is cut o
   )
   tab.resize(320, 640)
   go_to(tab, "0")
-  wait(1s)
+  wait_until_drawn()
   expect not tab.overflows_horizontally(css("html, .case-list, .case-list :is(div, form, nav, td)"))
   boxes = tab.bounding_boxes(css(".case-list :is(tbody tr, button, input)"))
   expect boxes.all(it => it.height >= 44.0 and it.x >= 0.0 and it.x + it.width <= 320.0)
@@ -268,10 +265,10 @@ test "opening the list stops a walk, no key moves her from it, and Escape closes
   // This button can't be pressed again, since there's no third page.
   tab.press_in("Next page", "enter")
   tab.key_down("s")
-  wait(1s)
+  wait_for_any_effect()
   tab.key_up("s")
   tab.press("escape")
-  wait(1s)
+  wait_for_any_effect()
   expect position_of(tab) == start and not is_listing(tab) and tab.is_focused(css(case_name))
 }
 

@@ -1,7 +1,7 @@
 // Taking readings and logging quirks. In case 1, Dad turned the dial 241 seconds ago, and in case
 // 2, Juno turned it 338 seconds ago.
 import test_tabs { BrowserTab, css, role, wait }
-import ./helpers { click_place, hall_pipe, open_house, pixel_of, read_things, thermal_view }
+import ./helpers { click_place, hall_pipe, open_house, pixel_of, read_things, thermal_view, wait_until_drawn }
 import ./rules/space { point }
 import ./rules/things { Thing }
 
@@ -113,14 +113,14 @@ test "time holds still while she looks" {
   tab = open_house()
   read_things(tab, [:dial])
   (x, y) = pixel_of(tab, :hall, Thing.dial.spot())
-  wait(1s)
+  wait_until_drawn()
   before = (tab.color_at(css(thermal_view), x, y), dates(tab))
   wait(2h)
   read_things(tab, [:dial])
-  wait(1s)
+  wait_until_drawn()
   expect (tab.color_at(css(thermal_view), x, y), dates(tab)) == before
   tab.reload()
-  wait(1s)
+  wait_until_drawn()
   expect (tab.color_at(css(thermal_view), x, y), dates(tab)) == before
 }
 

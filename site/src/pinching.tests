@@ -1,9 +1,6 @@
 // Two fingers on the picture, which do nothing.
 import test_tabs { BrowserTab, css, wait }
-import ./helpers {
-  Spot, find, hall_pipe, open_by_touch, open_house, pixel_of, position_of, snapshot_of,
-  thermal_view,
-}
+import ./helpers { Spot, find, hall_pipe, open_by_touch, open_house, pixel_of, position_of, snapshot_of, thermal_view, wait_for_any_effect }
 
 with test_tabs
 
@@ -16,7 +13,7 @@ test "a pinch with the second finger still doesn't walk her, though a tap there 
     tab.finger_down(css(thermal_view), 120.0, 195.0, finger: 2)
     tab.finger_move(css(thermal_view), 250.0, 50.0, finger: 1)
     for finger in lifting { tab.finger_up(finger: finger) }
-    wait(1s)
+    wait_for_any_effect()
     expect position_of(tab) == start and tab.is_visible("0 of 3")
   }
 
@@ -104,7 +101,7 @@ test "a walk that she had begun waits for a pinch to end" {
   tab.click("Go to the study")
   put_two_fingers_down(tab)
   start = position_of(tab)
-  wait(1s)
+  wait_for_any_effect()
   expect position_of(tab) == start
   for finger in [1, 2] { tab.finger_up(finger: finger) }
   wait(500ms)

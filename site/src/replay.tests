@@ -1,6 +1,6 @@
 // Watching case 1 again. Dad let go of the dial 241 seconds ago, which is 359 along the slider.
 import test_tabs { BrowserTab, css, wait }
-import ./helpers { accuse, open_house }
+import ./helpers { accuse, open_house, wait_for_any_effect }
 import ./picture/daylight { overhead }
 import ./rules/space { Point, point }
 import ./rules/things { Thing }
@@ -63,7 +63,7 @@ test "it plays by itself to an empty house, and can be played again" {
   expect time_of(tab) == ["now"] and tab.count(css(".caption span", text: "out in the garden")) == 5
   tab.click("Play")
   tab.click("Pause")
-  wait(1s)
+  wait_for_any_effect()
   expect time_of(tab) == ["10:00 ago"]
 }
 

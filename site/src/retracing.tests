@@ -1,10 +1,7 @@
 // The fourth star, and the verdict's chart.
 import json
 import test_tabs { BrowserTab, css, wait }
-import ./helpers {
-  accuse, all_read, fill_in, fill_in_case_1, open_house, open_saved, read_things, saved_key, square,
-  stars,
-}
+import ./helpers { accuse, all_read, fill_in, fill_in_case_1, open_house, open_saved, read_things, saved_key, square, stars, wait_for_any_effect, wait_until_drawn }
 import ./play/chart { Column }
 import ./rules/household { Resident }
 import ./rules/sources { Quirk }
@@ -67,13 +64,13 @@ test "choosing a square stops the replay at its moment, and on a phone brings it
   accuse(tab, :dad)
   tab.set_frame_rate(4)
   tab.click(true_square("Dad's square after"))
-  wait(1s)
+  wait_for_any_effect()
   expect tab.texts(css(".time")) == ["2:41 ago"]
   expect tab.texts(css(".caption span"))[1] == "tuning the radio"
 
   tab.resize(320, 640)
   tab.click(true_square("Pip's square at"))
-  wait(1s)
+  wait_until_drawn()
   expect tab.texts(css(".time")) == ["4:01 ago"]
   expect 0.0 <= tab.bounding_box(css(".replay")).y.round() < 640.0 - 187.0
   expect not tab.overflows_horizontally(css("html, .true-square"))

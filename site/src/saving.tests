@@ -1,7 +1,9 @@
 // Opening the notes that were saved before.
 import json
 import test_tabs { BrowserTab, css, open_tab, wait }
-import ./helpers { first_cases, open_house, open_saved, read_things, saved_key, square, stars }
+import ./helpers {
+  first_cases, open_house, open_saved, read_things, saved_key, square, stars, wait_until_drawn,
+}
 import ./play/samples { saved_text }
 import ./rules/household { Resident }
 
@@ -167,7 +169,7 @@ test "a notice that names all 999 cases can be read and dismissed on a phone" {
   box = tab.bounding_box(css(".toast"))
   expect box.y >= 0.0 and box.y + box.height <= 568.0
   tab.click("Dismiss")
-  wait(1s)
+  wait_until_drawn()
   expect notices(tab) == []
 }
 

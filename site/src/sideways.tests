@@ -1,6 +1,6 @@
 // A phone on its side.
 import test_tabs { BrowserTab, css, wait }
-import ./helpers { accuse, middle_in_window, open_by_touch, position_of, press_at, thermal_view }
+import ./helpers { accuse, middle_in_window, open_by_touch, position_of, press_at, thermal_view, wait_between_presses }
 import ./play/words { capitalized }
 import ./rules/rooms { Room }
 
@@ -8,7 +8,7 @@ with test_tabs
 
 // `tap` would scroll to its target, which a finger has to do for itself.
 fn tap_in_view(tab: BrowserTab, target: Str, height: Int) {
-  wait(1s)
+  wait_between_presses()
   place = middle_in_window(tab, target)
   expect 0.0 < place.1 < F64(height)
   press_at(tab, :finger, place)
@@ -88,7 +88,7 @@ test "in the smaller picture, each ring that she arrives to can be tapped" {
   for room in Room.all {
     tab.tap("Go to the {room.label}")
     for label in tab.texts(css(".ring:not(.footprint) span")) {
-      wait(1s)
+      wait_between_presses()
       press_at(tab, :finger, middle_in_window(tab, "Read the {label}"))
       expect tab.texts(css(".finding h2")) == [capitalized(label)]
     }

@@ -1,10 +1,7 @@
 // A tap acts once, on what was under her finger when it landed.
 import test_tabs { BrowserTab, css, wait }
 import ./heat/heat { Heat }
-import ./helpers {
-  Pointer, Spot, find, open_by_touch, open_saved, position_of, press_at, saved_key, snapshot_of,
-  thermal_view,
-}
+import ./helpers { Pointer, Spot, find, open_by_touch, open_saved, position_of, press_at, saved_key, snapshot_of, thermal_view, wait_between_presses, wait_for_any_effect }
 import ./picture/camera { aspect }
 import ./play/sight { sighting_at, targets_in }
 import ./play/walker { Walker }
@@ -18,9 +15,9 @@ test "with less motion, a tap on the floor doesn't read the ring that the walk b
   tab = open_by_touch(390, 844)
   tab.tap("Go to the kitchen")
   start = position_of(tab)
-  wait(1s)
+  wait_between_presses()
   press_at(tab, :finger, (195.0, 307.0))
-  wait(1s)
+  wait_for_any_effect()
   expect position_of(tab) != start and tab.stored(:local, saved_key) is none
   tab.tap("Read the biscuit jar")
   expect tab.texts(css(".reading b")) == ["Biscuit jar"]
@@ -86,7 +83,7 @@ test "however the view moves under a finger, its tap does what it would have in 
     tab.store(:local, saved_key, none)
     tab.reload()
     (x, y) = find(tab, spot)
-    wait(1s)
+    wait_between_presses()
     before = snapshot_of(tab).outcome
     tab.finger_down(css("html"), x, y)
     tab.key_down("left")

@@ -1,6 +1,6 @@
 // Getting about the house.
 import test_tabs { BoundingBox, BrowserTab, css, wait }
-import ./helpers { click_place, hall_floor, open_house, pixel_of, position_of, thermal_view }
+import ./helpers { click_place, hall_floor, open_house, pixel_of, position_of, thermal_view, wait_for_any_effect }
 import ./rules/space { point }
 
 with test_tabs
@@ -87,11 +87,11 @@ test "opening the help stops a walk, and its keys don't move her" {
   start = position_of(tab)
   tab.key_up("w")
   tab.key_down("s")
-  wait(1s)
+  wait_for_any_effect()
   tab.key_up("s")
   expect tab.is_visible("Date the bang.")
   tab.click("Back to the house")
-  wait(1s)
+  wait_for_any_effect()
   expect position_of(tab) == start and not tab.is_visible("Date the bang.")
 }
 
