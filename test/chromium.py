@@ -1,5 +1,5 @@
-"""Drives the built page in Chromium, for what a page test can't set: forced colors, a slow processor
-and the real clock. It speaks the DevTools protocol over a pipe, so it needs no library.
+"""Drives the built page in Chromium, for what a page test can't do, such as forcing colors or slowing
+the processor. It speaks the DevTools protocol over a pipe, so it needs no library.
 """
 import base64, contextlib, functools, http.server, json, os, shutil, subprocess, tempfile, threading, time
 from png import read_png
@@ -75,6 +75,10 @@ class Tab:
     def saved(self):
         return json.loads(self.value(f"localStorage['{SAVED_KEY}']"))
 
+    def position(self):
+        """Where she stands and which way she faces, as the plan shows it."""
+        return self.value("document.querySelector('.you').style.cssText")
+
     def boxes(self, selector):
         """Each match's left, top, width and height."""
         return self.value(f"""[...document.querySelectorAll({json.dumps(selector)})]
@@ -93,6 +97,12 @@ class Tab:
 
     def point_at(self, x, y):
         self.call("Input.dispatchMouseEvent", type="mouseMoved", x=x, y=y)
+        self.settle()
+
+    def click_at(self, x, y, button="left"):
+        self.point_at(x, y)
+        for kind in "mousePressed", "mouseReleased":
+            self.call("Input.dispatchMouseEvent", type=kind, x=x, y=y, button=button, clickCount=1)
         self.settle()
 
     def tap(self, x, y, at=None):

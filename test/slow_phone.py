@@ -52,11 +52,11 @@ with open_tab() as tab:
     for stalls in "before", "between":
         for under in ".ring", "[aria-label='Go to the kitchen']", ".viewfinder":
             open_list(tab)
-            place = tab.value("document.querySelector('.you').style.cssText")
+            place = tab.position()
             double_tap(tab, *tab.middle(under), stalls)
             notes = sorted([it, notebook["things"], notebook.get("quirks", [])] for it, notebook in tab.saved()["notebooks"])
             assert notes == [[it, ["radio"], []] for it, _ in SAVED["notebooks"]], (stalls, under, notes)
-            assert tab.value("document.querySelector('.you').style.cssText") == place, (stalls, under)
+            assert tab.position() == place, (stalls, under)
 
     # A later tap counts, however late the page hears it.
     open_list(tab)

@@ -51,6 +51,18 @@ test "she can think better of an accusation" {
   expect tab.count(css(".verdict")) == 0 and tab.is_enabled("Accuse Gran")
 }
 
+test "the question counts the quirks that are left to log, if there are any" {
+  set_time_limit(2m)
+  warning = "You get one accusation, and then the lights come on."
+  (notes, detail) = each(
+    (`{"quirks":["hall_pipe","mouse_nest"]}`, "{warning} You still have 1 quirk to log."),
+    (`{"quirks":["hall_pipe","mouse_nest","cat_flap"]}`, "{warning}"),
+  )
+  tab = open_saved(saved_text(1, [(1, notes)]))
+  tab.click("Accuse Gran")
+  expect tab.texts(css("dialog p")) == [detail]
+}
+
 test "each case keeps its own notes, and starting over wipes just one" {
   set_time_limit(2m)
   tab = open_house()

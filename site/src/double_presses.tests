@@ -2,7 +2,11 @@
 // on a slow page.
 import json
 import test_tabs { BrowserTab, css, wait }
-import ./helpers { Pointer, choice, click_place, first_cases, hall_pipe, middle_in_window, open_by_touch, open_saved, pixel_of, position_of, press_at, saved_key, snapshot_of, square, thermal_view, wait_between_presses, wait_for_any_effect, with_read }
+import ./helpers {
+  Pointer, choice, click_place, first_cases, hall_pipe, middle_in_window, open_by_touch, open_saved,
+  pixel_of, position_of, press_at, saved_key, snapshot_of, square, thermal_view,
+  wait_between_presses, wait_for_any_effect, with_read,
+}
 import ./play/progress { Progress }
 import ./play/samples { saved_text }
 import ./rules/things { Thing }

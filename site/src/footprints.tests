@@ -1,6 +1,9 @@
 // The two clues to whose print is whose.
 import test_tabs { BrowserTab, becomes_true, css, wait }
-import ./helpers { accuse, click_place, open_by_touch, open_house, position_of, read_things, thermal_view, wait_between_presses, wait_until_drawn }
+import ./helpers {
+  accuse, click_place, open_by_touch, open_house, position_of, read_things, thermal_view,
+  wait_between_presses, wait_until_drawn,
+}
 import ./rules/space { point }
 import ./rules/things { Thing }
 

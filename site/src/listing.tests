@@ -2,7 +2,11 @@
 import json
 import test_tabs { BrowserTab, css, open_tab, wait }
 import ./heat/heat { Heat }
-import ./helpers { accuse, all_read, fill_in, fill_in_case_1, first_cases, open_by_touch, open_house, open_saved, pixel_of, position_of, press_each, read_things, saved_key, stars, thermal_view, wait_for_any_effect, wait_until_drawn }
+import ./helpers {
+  accuse, all_read, fill_in, fill_in_case_1, first_cases, open_by_touch, open_house, open_saved,
+  pixel_of, position_of, press_each, read_things, saved_key, stars, thermal_view,
+  wait_for_any_effect, wait_until_drawn,
+}
 import ./play/notebook { Entry }
 import ./play/samples { notebook_of, reading_everything, saved_text }
 import ./play/settling { answers_of }

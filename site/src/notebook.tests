@@ -1,7 +1,9 @@
 // Taking readings and logging quirks. In case 1, Dad turned the dial 241 seconds ago, and in case
 // 2, Juno turned it 338 seconds ago.
 import test_tabs { BrowserTab, css, role, wait }
-import ./helpers { click_place, hall_pipe, open_house, pixel_of, read_things, thermal_view, wait_until_drawn }
+import ./helpers {
+  click_place, hall_pipe, open_house, pixel_of, read_things, thermal_view, wait_until_drawn,
+}
 import ./rules/space { point }
 import ./rules/things { Thing }
 
@@ -184,6 +186,8 @@ test "another case has its own picture, and starts in the hall with no finding" 
 
 fn remarks(tab: BrowserTab) -> List<Text> { tab.texts(css(".reading .when")) }
 
+const floor_gap = point(425, 692)
+
 // In case 5, the cat left the sofa 3:38 ago, beside the gap in the floorboards.
 test "a skewed date says so even if it's the cat's, and a row has each look just when it applies" {
   set_time_limit(2m)
@@ -193,9 +197,25 @@ test "a skewed date says so even if it's the cat's, and a row has each look just
   expect tab.texts(css(".is-doubtful b")) == ["Sofa", "Armchair"]
   expect tab.texts(css(".is-cat b")) == ["Sofa"]
 
-  click_place(tab, :sitting_room, point(425, 692))
+  click_place(tab, :sitting_room, floor_gap)
   expect tab.texts(css(".quirk.is-logged")) == ["Gap in the floorboards"]
   expect remarks(tab) == ["3:45–3:31 ago the cat", "3:34–3:21 ago skewed"]
   expect tab.texts(css(".is-doubtful b")) == ["Armchair"]
   expect tab.texts(css(".is-cat b")) == ["Sofa"]
+}
+
+test "a print that a draft has chilled too far has no date, until the draft is logged" {
+  set_time_limit(2m)
+  tab = open_house(case_number: 24)
+  read_things(tab, [:sofa])
+  expect tab.texts(css(".account, .doubt")) == [
+    "The shape of someone sitting, 4.3° warmer than it should be. No touch alone would leave that.",
+    "Something that you haven't logged is chilling it.",
+  ]
+  expect remarks(tab) == ["can't be dated yet skewed"] and tab.count(css(".bar")) == 0
+
+  click_place(tab, :sitting_room, floor_gap)
+  expect tab.texts(css(".quirk.is-logged")) == ["Gap in the floorboards"]
+  expect remarks(tab) == ["9:20–8:56 ago"] and tab.count(css(".bar")) == 1
+  expect tab.count(css(".is-doubtful")) == 0
 }

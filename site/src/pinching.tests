@@ -1,6 +1,9 @@
 // Two fingers on the picture, which do nothing.
 import test_tabs { BrowserTab, css, wait }
-import ./helpers { Spot, find, hall_pipe, open_by_touch, open_house, pixel_of, position_of, snapshot_of, thermal_view, wait_for_any_effect }
+import ./helpers {
+  Spot, find, hall_pipe, open_by_touch, open_house, pixel_of, position_of, read_things, snapshot_of,
+  thermal_view, wait_for_any_effect,
+}
 
 with test_tabs
 
@@ -93,6 +96,22 @@ test "during a pinch, the keys and the mouse do nothing either, and an interrupt
   tab.cancel_touch()
   tab.tap("Read the thermostat dial")
   expect tab.count(css(".reading")) == 1
+}
+
+test "during a pinch, the card's button doesn't send her to a footprint, then or when it ends" {
+  set_time_limit(2m)
+  tab = open_house()
+  read_things(tab, [:radio])
+  start = position_of(tab)
+  put_two_fingers_down(tab)
+  tab.press_in("Go to the footprint", "enter")
+  wait_for_any_effect()
+  expect position_of(tab) == start
+  for finger in [1, 2] { tab.finger_up(finger: finger) }
+  wait_for_any_effect()
+  expect position_of(tab) == start
+  tab.press_in("Go to the footprint", "enter")
+  expect position_of(tab) != start
 }
 
 test "a walk that she had begun waits for a pinch to end" {

@@ -1,7 +1,10 @@
 // The fourth star, and the verdict's chart.
 import json
 import test_tabs { BrowserTab, css, wait }
-import ./helpers { accuse, all_read, fill_in, fill_in_case_1, open_house, open_saved, read_things, saved_key, square, stars, wait_for_any_effect, wait_until_drawn }
+import ./helpers {
+  accuse, all_read, fill_in, fill_in_case_1, open_house, open_saved, read_things, saved_key, square,
+  stars, wait_for_any_effect, wait_until_drawn,
+}
 import ./play/chart { Column }
 import ./rules/household { Resident }
 import ./rules/sources { Quirk }

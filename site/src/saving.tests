@@ -207,6 +207,17 @@ test "a misspelled field outside the notes costs no readable case, and she's tol
   expect read_in_next(tab).join("") == kept and tab.stored(:local, "{saved_key}.unread") == text
 }
 
+test "damage both in a case's notes and outside them gets one notice, which tells of both" {
+  set_time_limit(2m)
+  text = `{"open":1,"x":0,"notebooks":[[1,{"things":["dail"]}],[2,{"things":["radio"]}]]}`
+  notice = "Your notes on case 1 couldn't be read, so it starts afresh."
+    + " Some other notes couldn't be read either."
+  tab = open_saved(text)
+  expect notices(tab) == [notice]
+  expect read_in_next(tab) == ["Radio"] and notices(tab) == [notice]
+  expect tab.stored(:local, "{saved_key}.unread") == text
+}
+
 test "a field that's absent isn't damage" {
   set_time_limit(2m)
   tab = open_saved(

@@ -1,6 +1,9 @@
 // A phone on its side.
 import test_tabs { BrowserTab, css, wait }
-import ./helpers { accuse, middle_in_window, open_by_touch, position_of, press_at, thermal_view, wait_between_presses }
+import ./helpers {
+  accuse, middle_in_window, open_by_touch, position_of, press_at, thermal_view,
+  wait_between_presses,
+}
 import ./play/words { capitalized }
 import ./rules/rooms { Room }
 

@@ -1,7 +1,10 @@
 // A tap acts once, on what was under her finger when it landed.
 import test_tabs { BrowserTab, css, wait }
 import ./heat/heat { Heat }
-import ./helpers { Pointer, Spot, find, open_by_touch, open_saved, position_of, press_at, saved_key, snapshot_of, thermal_view, wait_between_presses, wait_for_any_effect }
+import ./helpers {
+  Pointer, Spot, find, open_by_touch, open_saved, position_of, press_at, saved_key, snapshot_of,
+  thermal_view, wait_between_presses, wait_for_any_effect,
+}
 import ./picture/camera { aspect }
 import ./play/sight { sighting_at, targets_in }
 import ./play/walker { Walker }

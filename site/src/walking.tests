@@ -1,6 +1,8 @@
 // Getting about the house.
-import test_tabs { BoundingBox, BrowserTab, css, wait }
-import ./helpers { click_place, hall_floor, open_house, pixel_of, position_of, thermal_view, wait_for_any_effect }
+import test_tabs { BoundingBox, BrowserTab, becomes_true, css, wait }
+import ./helpers {
+  click_place, hall_floor, open_house, pixel_of, position_of, thermal_view, wait_for_any_effect,
+}
 import ./rules/space { point }
 
 with test_tabs
@@ -93,6 +95,21 @@ test "opening the help stops a walk, and its keys don't move her" {
   tab.click("Back to the house")
   wait_for_any_effect()
   expect position_of(tab) == start and not tab.is_visible("Date the bang.")
+}
+
+test "she stands still after a question about accusing, though W was let go while it was open" {
+  set_time_limit(2m)
+  tab = open_house()
+  start = position_of(tab)
+  tab.key_down("w")
+  expect becomes_true(1s, () => position_of(tab) != start)
+  tab.click("Accuse Gran")
+  stopped = position_of(tab)
+  wait_for_any_effect()
+  tab.key_up("w")
+  tab.click("Keep looking")
+  wait_for_any_effect()
+  expect position_of(tab) == stopped
 }
 
 fn dial_ring(tab: BrowserTab) -> BoundingBox { tab.bounding_box("Read the thermostat dial") }
