@@ -92,7 +92,7 @@ class Tab:
         """The colors that show in a box, by their places in the window."""
         x, y, width, height = map(round, box)
         clip = {"x": x, "y": y, "width": width, "height": height, "scale": 1}
-        color_at = read_png(base64.b64decode(self.call("Page.captureScreenshot", clip=clip)["data"]), width, height)
+        color_at = read_png(base64.b64decode(self.call("Page.captureScreenshot", clip=clip)["data"]))
         return {(x + i, y + j): color_at(i, j) for i in range(width) for j in range(height)}
 
     def point_at(self, x, y):

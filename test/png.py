@@ -2,9 +2,9 @@
 import struct, zlib
 
 
-def read_png(data, right, bottom):
-    """Returns a function that gives the color at a pixel. To save time, it reads only that far."""
-    width, _, _, kind = struct.unpack(">IIBB", data[16:26])
+def read_png(data):
+    """Returns a function that gives the color at a pixel."""
+    width, height, _, kind = struct.unpack(">IIBB", data[16:26])
     packed, at = b"", 8
     while at < len(data):
         size, name = struct.unpack(">I4s", data[at:at + 8])
@@ -15,9 +15,9 @@ def read_png(data, right, bottom):
     step = {2: 3, 6: 4}[kind]
     raw, stride = zlib.decompress(packed), width * step + 1
     rows = [bytearray(step + width * step)]
-    for y in range(bottom):
+    for y in range(height):
         method, above = raw[y * stride], rows[-1]
-        row = bytearray(step) + raw[y * stride + 1:y * stride + 1 + right * step]
+        row = bytearray(step) + raw[y * stride + 1:(y + 1) * stride]
         for i in range(step, len(row)):
             a, b, c = row[i - step], above[i], above[i - step]
             if method == 4:
