@@ -110,12 +110,12 @@ def check_kinds_of_bar(tab):
     """The kinds have to differ in shape, since a theme may have no more than two colors."""
     open_case(tab, theme, 2, EVERYTHING, height=1700)
     expect_marks(tab, ".bar", 20)
-    expect(tab.boxes(".is-doubtful .bar") and tab.boxes(".is-cat .bar"), "case 2 has no skewed bar, or none of the cat's")
+    expect(tab.boxes(".is-skewed .bar") and tab.boxes(".is-cat .bar"), "case 2 has no skewed bar, or none of the cat's")
 
     open_case(tab, theme, 2, ["radio"])
     shapes = {}
     for is_skewed, is_cat in itertools.product(["false", "true"], repeat=2):
-        each_match(tab, ".reading", f"it.classList.toggle('is-doubtful', {is_skewed}) + it.classList.toggle('is-cat', {is_cat})")
+        each_match(tab, ".reading", f"it.classList.toggle('is-skewed', {is_skewed}) + it.classList.toggle('is-cat', {is_cat})")
         [shapes[f"skewed={is_skewed} cat={is_cat}"]] = marks(tab, ".bar")
 
     for one, other in itertools.combinations(shapes, 2):

@@ -162,8 +162,8 @@ test "a footprint's ring that's under the plan leaves the plan its clicks" {
   read_things(tab, [:wardrobe])
   ring = tab.bounding_box("Read the footprint by the wardrobe door")
   expect ring.overlaps(tab.bounding_box(css(".plan")))
-  picture = tab.bounding_box(css(".scene"))
-  tab.point_at(css(".scene"), ring.x + 29.0 - picture.x, ring.y + 29.0 - picture.y)
+  picture = tab.bounding_box(css(".picture-area"))
+  tab.point_at(css(".picture-area"), ring.x + 29.0 - picture.x, ring.y + 29.0 - picture.y)
   tab.pointer_down()
   tab.pointer_up()
   expect tab.texts(css(".plan [aria-current]")) != ["bedroom"]

@@ -69,7 +69,7 @@ test "logging a pipe corrects the date that it had skewed" {
   tab = open_house(case_number: 2)
   read_things(tab, [:dial, :biscuit_jar])
   expect tab.has_text(css(".advice"), "Something is warming the biscuit jar")
-  expect tab.texts(css(".is-doubtful b")) == ["Biscuit jar"]
+  expect tab.texts(css(".is-skewed b")) == ["Biscuit jar"]
 
   // The print has 1.4° left and the pipe adds 0.84°, which on china would be 265 seconds old.
   expect dates(tab) == ["5:46–5:30 ago", "4:32–4:19 ago"]
@@ -77,7 +77,7 @@ test "logging a pipe corrects the date that it had skewed" {
   click_place(tab, :kitchen, point(150, 6, 180))
   expect tab.texts(css(".quirk.is-logged")) == ["Pipe behind the tiles"]
     and tab.is_visible("1 of 4")
-  expect dates(tab) == ["5:46–5:30 ago", "5:49–5:28 ago"] and tab.count(css(".is-doubtful")) == 0
+  expect dates(tab) == ["5:46–5:30 ago", "5:49–5:28 ago"] and tab.count(css(".is-skewed")) == 0
 }
 
 // In case 4, Dad let go of the radio at the bang, 3:59 ago, under the hole in the insulation.
@@ -85,14 +85,14 @@ test "a draft makes a print look older, and it's marked as skewed until the draf
   set_time_limit(2m)
   tab = open_house(case_number: 4)
   read_things(tab, [:radio])
-  expect tab.texts(css(".is-doubtful .when small")) == ["skewed"]
+  expect tab.texts(css(".is-skewed .when small")) == ["skewed"]
   expect tab.has_text(css(".account"), "It seems to have been let go 5:05–4:52 ago.")
-  expect tab.texts(css(".doubt")) == ["Something that you haven't logged is chilling it."]
+  expect tab.texts(css(".skew-warning")) == ["Something that you haven't logged is chilling it."]
 
   click_place(tab, :bedroom, point(1130, 6, 180))
   expect tab.texts(css(".correction"))
     == ["It chills the radio by 1.0°, and your reading now allows for that."]
-  expect dates(tab) == ["4:04–3:54 ago"] and tab.count(css(".is-doubtful")) == 0
+  expect dates(tab) == ["4:04–3:54 ago"] and tab.count(css(".is-skewed")) == 0
 }
 
 test "the picture and the meter show the pipe, and the E key logs it" {
@@ -161,7 +161,7 @@ test "a quirk's card says which readings it has corrected" {
   set_time_limit(2m)
   tab = open_house(case_number: 2)
   read_things(tab, [:biscuit_jar])
-  expect tab.texts(css(".doubt")) == ["Something that you haven't logged is warming it."]
+  expect tab.texts(css(".skew-warning")) == ["Something that you haven't logged is warming it."]
   click_place(tab, :kitchen, point(150, 6, 180))
   expect tab.texts(css(".correction"))
     == ["It warms the biscuit jar by 0.8°, and your reading now allows for that."]
@@ -194,13 +194,13 @@ test "a skewed date says so even if it's the cat's, and a row has each look just
   tab = open_house(case_number: 5)
   read_things(tab, [:sofa, :armchair])
   expect remarks(tab) == ["4:26–4:11 ago the cat skewed", "3:34–3:21 ago skewed"]
-  expect tab.texts(css(".is-doubtful b")) == ["Sofa", "Armchair"]
+  expect tab.texts(css(".is-skewed b")) == ["Sofa", "Armchair"]
   expect tab.texts(css(".is-cat b")) == ["Sofa"]
 
   click_place(tab, :sitting_room, floor_gap)
   expect tab.texts(css(".quirk.is-logged")) == ["Gap in the floorboards"]
   expect remarks(tab) == ["3:45–3:31 ago the cat", "3:34–3:21 ago skewed"]
-  expect tab.texts(css(".is-doubtful b")) == ["Armchair"]
+  expect tab.texts(css(".is-skewed b")) == ["Armchair"]
   expect tab.texts(css(".is-cat b")) == ["Sofa"]
 }
 
@@ -208,7 +208,7 @@ test "a print that a draft has chilled too far has no date, until the draft is l
   set_time_limit(2m)
   tab = open_house(case_number: 24)
   read_things(tab, [:sofa])
-  expect tab.texts(css(".account, .doubt")) == [
+  expect tab.texts(css(".account, .skew-warning")) == [
     "The shape of someone sitting, 4.3° warmer than it should be. No touch alone would leave that.",
     "Something that you haven't logged is chilling it.",
   ]
@@ -217,5 +217,5 @@ test "a print that a draft has chilled too far has no date, until the draft is l
   click_place(tab, :sitting_room, floor_gap)
   expect tab.texts(css(".quirk.is-logged")) == ["Gap in the floorboards"]
   expect remarks(tab) == ["9:20–8:56 ago"] and tab.count(css(".bar")) == 1
-  expect tab.count(css(".is-doubtful")) == 0
+  expect tab.count(css(".is-skewed")) == 0
 }

@@ -3,12 +3,12 @@ import ../rules/evidence { reading_of }
 import ../rules/examples { dads_evening }
 import ../rules/invent { CaseNumber, invent_case, last_case }
 import ../rules/space { point }
-import ../rules/things { Thing, placing }
+import ../rules/things { Thing, site_of }
 
 fn dads_heat() -> Heat { Heat.of(Case.of(dads_evening()) else panic("it's fair")) }
 
 fn excess_on(heat: Heat, thing: Thing, offset: Point = Point {}) -> Int {
-  (part, side, place) = (touched_part(thing), placing(thing).side, thing.spot() + offset)
+  (part, side, place) = (touched_part(thing), site_of(thing).side, thing.spot() + offset)
   heat.temperature_at(part, side, place) - resting_temperature(part, side, place)
 }
 

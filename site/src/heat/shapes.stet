@@ -3,7 +3,7 @@ import ../house/tracks { Footstep }
 import ../rules/evening { Touch }
 import ../rules/household { Body, pair_of }
 import ../rules/space { Point, Segment, toward, up }
-import ../rules/things { placing }
+import ../rules/things { site_of }
 
 // The contact is at its firmest within `radius` of the segment, and tails off over the next `blur`.
 pub data Stroke { segment: Segment, radius: F64, blur: F64, firmness: F64 = 1.0 }
@@ -30,7 +30,7 @@ fn blur_at(age: Int) -> F64 { 1.3 + F64(age) / 400.0 }
 
 // The touched spot itself is always in full contact.
 pub fn touch_shape(touch: Touch) -> List<Stroke> {
-  site = placing(touch.thing)
+  site = site_of(touch.thing)
   facing = site.facing.outward()
   sheet = Sheet {
     origin: site.spot,

@@ -1,5 +1,5 @@
 // The whole house, which is put together when the page is built.
-import ../rules/things { Thing, placing }
+import ../rules/things { Thing, site_of }
 import ./furnishings { furnishings }
 import ./parts { Part, place }
 import ./pieces { shapes_of }
@@ -8,7 +8,7 @@ import ./shell { shell }
 pub const house: List<Part> = shell() + furnishings() + Thing.all.flat_map(parts_of)
 
 fn parts_of(thing: Thing) -> List<Part> {
-  place(thing.label, thing.spot(), placing(thing).facing, shapes_of(thing))
+  place(thing.label, thing.spot(), site_of(thing).facing, shapes_of(thing))
     .map(part => Part { ..part, thing })
 }
 

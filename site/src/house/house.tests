@@ -8,7 +8,7 @@ test "each thing's spot is in its room, on its surface, and not covered by anyth
   for thing in Thing.all {
     expect room_at(thing.spot()) == thing.room
     expect touched_part(thing).thing == thing
-    just_outside = thing.spot() + placing(thing).side.outward() * 0.5
+    just_outside = thing.spot() + site_of(thing).side.outward() * 0.5
     expect house.filter(part => part.block.has(just_outside)) == []
   }
 }

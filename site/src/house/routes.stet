@@ -1,7 +1,7 @@
 // Where there's room to stand, and how to get there. The floor is cut into square cells.
 import ../rules/rooms { house_depth, house_width, room_at }
 import ../rules/space { Block, Point, point }
-import ../rules/things { Thing, placing }
+import ../rules/things { Thing, site_of }
 import ./house { house }
 
 const cell_size = 10
@@ -86,7 +86,7 @@ fn nearest_cell(place: Point) -> Int {
 
 // Where someone stands to touch a thing, or before they sit on it.
 pub fn standing_place(thing: Thing) -> Point {
-  middle_of(nearest_cell(thing.spot().at_height(0.0) + placing(thing).facing.outward() * 45.0))
+  middle_of(nearest_cell(thing.spot().at_height(0.0) + site_of(thing).facing.outward() * 45.0))
 }
 
 fn is_straight_walk(from: Point, to: Point) -> Bool {

@@ -5,7 +5,7 @@ import ../rules/cooling { Age }
 import ../rules/evening { Touch }
 import ../rules/household { Body, everyone }
 import ../rules/space { Point, toward }
-import ../rules/things { Thing, placing }
+import ../rules/things { Thing, site_of }
 import ./routes { along, doormat, length_of, route, standing_place }
 
 // In centimeters a second.
@@ -73,7 +73,7 @@ fn touching(who: Body, thing: Thing, standing: Point) -> Pose {
 
 // People face what they touch, unless they sit on it.
 fn bearing_at(thing: Thing) -> F64 {
-  ahead = placing(thing).facing.outward()
+  ahead = site_of(thing).facing.outward()
   (if thing.is_seat() { ahead } else { ahead * -1.0 }).bearing()
 }
 

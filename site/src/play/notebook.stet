@@ -201,5 +201,5 @@ pub proof fn no_star_gives_a_square_away(
 }
 
 fn Notebook.has_dated(self, thing: Thing, case: Case) -> Bool {
-  @has_read(thing) and not reading_of(case.evening, thing, @logged(case)).is_doubtful()
+  @has_read(thing) and not reading_of(case.evening, thing, @logged(case)).is_skewed()
 }

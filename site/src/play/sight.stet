@@ -5,7 +5,7 @@ import ../picture/camera { Camera, Hit, first_hit }
 import ../rules/cooling { degree }
 import ../rules/sources { Fixture, Quirk, fixture_source, quirk_source }
 import ../rules/space { Point, toward, up }
-import ../rules/things { Thing, placing }
+import ../rules/things { Thing, site_of }
 
 // Nothing can be logged from further than this, in centimeters.
 const range = 620.0
@@ -93,7 +93,7 @@ fn look_at(place: Point, camera: Camera) -> (F64, F64, Hit)? {
 
 // Where a thing's photo is taken from.
 pub fn close_up(thing: Thing) -> Camera {
-  site = placing(thing)
+  site = site_of(thing)
   (back, above) = if thing.is_seat() {
     (85.0, 100.0)
   } else if site.side == :top {

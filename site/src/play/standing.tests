@@ -53,7 +53,7 @@ test "accusing Dad and nothing else earns one star in 231 cases, and none in 768
 fn shows_three_alibis(readings: [Reading]) -> Bool {
   dial = readings.first_where(it => it.thing == :dial) else return false
   others = readings.filter(it => it.thing != :dial and it.print == :human)
-  others.count(it => not it.is_doubtful() and it.gap_to(dial) == 0) == 3
+  others.count(it => not it.is_skewed() and it.gap_to(dial) == 0) == 3
 }
 
 test "in every case, the alibis' star says no more before the accusation than her timeline does" {

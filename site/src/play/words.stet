@@ -2,7 +2,7 @@
 import unicode
 import ../rules/cooling { Period, degree }
 import ../rules/evening { Alibi, Evening }
-import ../rules/evidence { Reading, a_sure_reading_has_the_true_age, reading_of }
+import ../rules/evidence { Reading, an_unskewed_reading_has_the_true_age, reading_of }
 import ../rules/household { Resident, pair_of }
 import ../rules/invent { CaseNumber }
 import ../rules/sources { Quirk }
@@ -60,7 +60,7 @@ pub fn remarks_on(reading: Reading) -> List<Remark> {
 
   var remarks = List<Remark>()
   if reading.print == :feline { remarks.push(:cat) }
-  if reading.is_doubtful() and reading.print is :human | :feline { remarks.push(:skewed) }
+  if reading.is_skewed() and reading.print is :human | :feline { remarks.push(:skewed) }
   remarks
 }
 
@@ -70,7 +70,7 @@ pub proof fn a_date_is_true_or_says_skewed(evening: Evening, thing: Thing, logge
     evening.touch_on(thing) is some(touch) and period.has(touch.age)
   }
 
-  a_sure_reading_has_the_true_age(evening, thing, logged)
+  an_unskewed_reading_has_the_true_age(evening, thing, logged)
 }
 
 // The long form, for a reading's own card.
@@ -86,7 +86,7 @@ pub fn account_of(reading: Reading) -> Text {
 
   seen = "{print}, {degrees(reading.warmth)} warmer than it should be."
   period = reading.period else return "{seen} No touch alone would leave that."
-  "{seen} It {if reading.is_doubtful() { "seems to have been" } else { "was" }} let go {span(period)}."
+  "{seen} It {if reading.is_skewed() { "seems to have been" } else { "was" }} let go {span(period)}."
 }
 
 pub fn pair_in_words(resident: Resident) -> Text {
@@ -105,7 +105,7 @@ pub fn account_of_clues(clues: Clues) -> Text? {
 }
 
 pub fn warning_for(reading: Reading) -> Text? {
-  if not reading.is_doubtful() { return none }
+  if not reading.is_skewed() { return none }
   "Something that you haven't logged is {effect_of(reading)} it."
 }
 
@@ -119,7 +119,7 @@ pub fn name_of(square: Square) -> Text { "{square.resident.label}'s square {squa
 pub fn advice(readings: [Reading]) -> Text {
   dial = readings.first_where(it => it.thing == :dial)?.period
     else return "Someone has turned up the thermostat. Read its dial, in the hall, to learn when."
-  if readings.first_where(it => it.is_doubtful() and it.print == :human) is some(skewed) {
+  if readings.first_where(it => it.is_skewed() and it.print == :human) is some(skewed) {
     return "Something is {effect_of(skewed)} the {skewed.thing.label}, so its date is off. Find the source and click it."
   }
 

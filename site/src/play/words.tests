@@ -10,7 +10,7 @@ fn advice_after(things: [Thing]) -> Text {
   advice(things.map(it => reading_of(dads_evening(), it, [])))
 }
 
-test "the advice is to read the dial, and then to clear up any doubt" {
+test "the advice is to read the dial, and then to find whatever skews a date" {
   expect advice_after([:fridge]).starts_with("Someone has turned up")
   expect advice_after([:dial, :fridge]).starts_with("The bang was 3:24–3:16 ago.")
   expect advice_after([:dial, :armchair]).starts_with("Something is warming the armchair")

@@ -12,7 +12,7 @@ test "things that were let go together differ in warmth, and agree in date" {
 
 test "an unlogged flue makes Gran look like a liar" {
   armchair = reading_of(dads_evening(), :armchair, [])
-  expect armchair.is_doubtful() and armchair.period?.has(200) == false
+  expect armchair.is_skewed() and armchair.period?.has(200) == false
   expect not is_borne_out(:at(:armchair), dads_evening(), [])
   expect is_borne_out(:at(:armchair), dads_evening(), [:flue])
 }

@@ -51,8 +51,7 @@ pub fn invent_case(number: CaseNumber) -> Case {
 
 fn has_twist(case: Case, twist: Twist) -> Bool {
   match twist {
-    :plain =>
-      case.evening.touches.all(it => not reading_of(case.evening, it.thing, []).is_doubtful())
+    :plain => case.evening.touches.all(it => not reading_of(case.evening, it.thing, []).is_skewed())
     :framed => frames_someone(case)
     :vague => true
     :catty => case.evening.touches_by(:cat).any(nap => {

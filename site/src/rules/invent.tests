@@ -33,7 +33,7 @@ fn subsets_of(quirks: [Quirk]) -> List<List<Quirk>> {
 
 // The proof is for a player who has logged everything. This is for one who has logged any of the
 // quirks or none, and trusts only the readings that aren't marked as skewed.
-test "no reading that looks sure ever backs the lie, or fails a true alibi" {
+test "no unskewed reading ever backs the lie, or fails a true alibi" {
   set_time_limit(120s)
   for number in 1..=last_case {
     case = invent_case(number)
@@ -43,7 +43,7 @@ test "no reading that looks sure ever backs the lie, or fails a true alibi" {
       dial = reading_of(case.evening, :dial, logged)
       for thing in Thing.all {
         reading = reading_of(case.evening, thing, logged)
-        if reading.is_doubtful() { continue }
+        if reading.is_skewed() { continue }
         expect not reading.bears_out(lie, dial)
         for resident in Resident.all.filter(it => proofs[Int(it)] == thing) {
           expect reading.bears_out(case.evening.alibi_of(resident), dial)

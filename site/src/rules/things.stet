@@ -39,17 +39,17 @@ pub table Thing | label: Str          | room: Room    | material: Material | pas
 }
 
 // The spot that gets touched, the way that the furniture faces, and the side that the spot is on.
-pub data Placing { spot: Point, facing: Side, side: Side }
+pub data Site { spot: Point, facing: Side, side: Side }
 
-fn front(x: Int, y: Int, z: Int, facing: Side) -> Placing {
-  Placing { spot: point(x, y, z), facing, side: facing }
+fn front(x: Int, y: Int, z: Int, facing: Side) -> Site {
+  Site { spot: point(x, y, z), facing, side: facing }
 }
 
-fn top(x: Int, y: Int, z: Int, facing: Side) -> Placing {
-  Placing { spot: point(x, y, z), facing, side: :top }
+fn top(x: Int, y: Int, z: Int, facing: Side) -> Site {
+  Site { spot: point(x, y, z), facing, side: :top }
 }
 
-pub table placing(thing: Thing) -> Placing {
+pub table site_of(thing: Thing) -> Site {
   :dial          => front(420, 394, 135, :south)
   :door_handle   => front(18, 436, 105, :east)
   :kitchen_tap   => front(250, 30, 108, :south)
@@ -74,7 +74,7 @@ pub table placing(thing: Thing) -> Placing {
   :window_seat   => top(930, 924, 46, :north)
 }
 
-pub fn Thing.spot(self) -> Point { placing(self).spot }
+pub fn Thing.spot(self) -> Point { site_of(self).spot }
 
 pub fn Thing.is_seat(self) -> Bool { @pastime == :sitting }
 

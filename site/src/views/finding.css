@@ -29,7 +29,7 @@ p { margin: 0; font-size: 0.86rem; line-height: 1.38; }
 .controls b { color: var(--warm); }
 .clues { display: flex; flex-wrap: wrap; gap: 4px 10px; align-items: center; }
 .whose { color: var(--warm); }
-.doubt, .correction { color: var(--cold); }
+.skew-warning, .correction { color: var(--cold); }
 
 @container (width < 800px) {
   .finding { gap: 12px; min-height: 124px; padding: 6px 12px; }

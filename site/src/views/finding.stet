@@ -54,7 +54,7 @@ view ThingCard(thing: Thing) {
     <h2>{capitalized(thing.label)}</h2>
     <p class="kind">"{capitalized(thing.material.name)}, which {thing.material.pace}"</p>
     <p class="account">{account_of(reading)}</p>
-    if warning_for(reading) is some(warning) { <p class="doubt">{warning}</p> }
+    if warning_for(reading) is some(warning) { <p class="skew-warning">{warning}</p> }
     <Whose thing={thing}/>
   </div>
   <Curves reading={reading}/>

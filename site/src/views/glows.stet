@@ -7,8 +7,8 @@ import ../play/playback { Glow }
 import ../rules/cooling { degree, fresh_warmth }
 import ../rules/sources { Quirk, quirk_source }
 import ./backdrop
-import ./figures { Pen, disc }
-import ./scene { on_canvas }
+import ./occupants { Pen, disc }
+import ./replay_frame { on_canvas }
 
 // The radius and the opacity of each disc in a glow.
 const footprint_rings: List<(F64, F64)> = [(6.0, 1.0)]

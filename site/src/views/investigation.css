@@ -1,4 +1,4 @@
-.scene { position: relative; touch-action: none; }
+.picture-area { position: relative; touch-action: none; }
 
 .advice {
   position: absolute;
@@ -27,14 +27,14 @@
 }
 
 @media (width < 760px) {
-  .scene { display: grid; gap: 8px; touch-action: auto; }
+  .picture-area { display: grid; gap: 8px; touch-action: auto; }
   .advice { position: static; width: auto; max-width: none; min-height: 3em; padding: 0; translate: none; }
   .plan-holder { position: static; justify-self: center; width: 200px; }
 }
 
 /* On a phone on its side, the advice and the plan go beside the picture, where a swipe scrolls. */
 @media (orientation: landscape) and (height < 550px) and (width < 1000px) {
-  .scene {
+  .picture-area {
     display: grid;
     grid-template: "picture advice" 1fr "picture plan" auto / minmax(0, var(--sideways-picture-width)) clamp(164px, 25%, 200px);
     gap: 8px;
@@ -42,7 +42,7 @@
     touch-action: auto;
   }
 
-  .scene > :global(.viewfinder) { grid-area: picture; align-self: start; }
+  .picture-area > :global(.viewfinder) { grid-area: picture; align-self: start; }
   .advice { grid-area: advice; position: static; width: auto; max-width: none; padding: 0; translate: none; }
   .plan-holder { grid-area: plan; position: static; width: 100%; }
 }

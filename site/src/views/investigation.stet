@@ -25,7 +25,7 @@ pub view Investigation() {
       // Fingers are counted here, since one may land on a ring or the plan. If its ring goes out
       // of view, it may leave and be lifted elsewhere.
       <div
-        class="scene"
+        class="picture-area"
         on.pointerdown={fingers.land(event)}
         on.pointerup={fingers.lift(event)}
         on.pointercancel={fingers.lift(event)}

@@ -9,7 +9,7 @@ import ../state/presses
 import ../state/replay
 import ./backdrop
 import ./glows { draw_heat }
-import ./scene { draw_house, draw_household }
+import ./replay_frame { draw_house, draw_household }
 
 pub view Replay() {
   task roll { replay.begin() }

@@ -39,8 +39,8 @@ small { color: var(--ink-soft); font-size: 0.68rem; }
 .bar { top: 0.55rem; height: 1rem; border-radius: 2px; background: var(--warm); }
 
 /* Blue and dashed means skewed, and green means the cat. A row may be both. */
-.is-doubtful .bar { background: none; outline: 1.5px dashed var(--cold); }
-.is-doubtful .when, .skewed { color: var(--cold); }
+.is-skewed .bar { background: none; outline: 1.5px dashed var(--cold); }
+.is-skewed .when, .skewed { color: var(--cold); }
 
 .is-cat { --cat: #7fe3a1; }
 .is-cat .bar { background: var(--cat); outline-offset: 1.5px; }
@@ -52,6 +52,6 @@ small { color: var(--ink-soft); font-size: 0.68rem; }
   .track i { forced-color-adjust: none; }
   .bang { background: Highlight; }
   .bar { box-shadow: 0 0 0 2px Canvas; }
-  .is-doubtful .bar { background: Canvas; outline-width: 2px; }
+  .is-skewed .bar { background: Canvas; outline-width: 2px; }
   .is-cat .bar { background: repeating-linear-gradient(CanvasText 0 2px, Canvas 0 4.67px); }
 }

@@ -33,7 +33,7 @@ pub view Row(reading: Reading) {
   <div
     class="reading"
     class.is-undated={reading.period is none}
-    class.is-doubtful={remarks.has(:skewed)}
+    class.is-skewed={remarks.has(:skewed)}
     class.is-cat={remarks.has(:cat)}
   >
     <div class="what">

@@ -16,7 +16,7 @@ const dark_fur = "#b8651f"
 pub fn is_seated(pose: Pose) -> Bool { pose.doing is :touching(thing) and thing.is_seat() }
 
 // `reach` is where the hand goes if they're touching something, and `phase` swings the limbs.
-pub fn draw_figure(pen: Pen, pose: Pose, reach: Point?, phase: F64) {
+pub fn draw_occupant(pen: Pen, pose: Pose, reach: Point?, phase: F64) {
   pen.line_cap = :round
   swing = if pose.doing == :walking { phase.sin() } else { 0.0 }
   disc(pen, "#00000040", Point {}, 22.0, 11.0)

@@ -10,7 +10,7 @@ import ../play/playback { is_banging }
 import ../rules/space { Point, point, toward }
 import ../rules/things { Thing }
 import ./backdrop
-import ./figures { Pen, draw_figure, is_seated }
+import ./occupants { Pen, draw_occupant, is_seated }
 
 const boiler = point(440, 250, 215)
 
@@ -53,7 +53,7 @@ fn draw_in_place(pen: Pen, pose: Pose, age: F64, since_bang: F64) {
   pen.save()
   pen.translate(feet.x, feet.y - jump)
   pen.scale(scale, scale)
-  draw_figure(pen, pose, reach, age * 3.5)
+  draw_occupant(pen, pose, reach, age * 3.5)
   pen.restore()
 }
 
