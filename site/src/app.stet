@@ -1,5 +1,7 @@
 import widgets/dialog
 import widgets/toasts
+import ./state/acting
+import ./state/fingers
 import ./state/game
 import ./state/inspection
 import ./state/presses
@@ -17,9 +19,17 @@ claim before game.write(entry) { entry is not :accusation(_) or dialog.confirm r
 // Nothing else changes what's saved.
 claim never uses Storage.set except [game.write, game.open_case, game.start_over]
 
+// No deed gets round the guard in `carry_out`, which stops it during a pinch.
+claim before walk.direct(_) { fingers.is_pinching returned false }
+
+claim before game.write(entry) {
+  entry is not (:thing(_) | :footprint(_) | :quirk(_)) or fingers.is_pinching returned false
+}
+
 fn press(event: KeyEvent) {
   if game.notebook.accused is not none or event.ctrl or event.meta or event.alt { return }
-  if event.code != "KeyE" { walk.press(event) } else if not event.repeat { inspection.pick() }
+  if event.code != "KeyE" { return walk.press(event) }
+  if not event.repeat { acting.carry_out(inspection.deed_at(inspection.aim)) }
 }
 
 view Page() {

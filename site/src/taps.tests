@@ -36,7 +36,7 @@ fn traps_in(room: Room) -> List<(F64, F64)> {
   for i in 0..1600 {
     (x, y) = (F64(i % 40) / 40.0, F64(i / 40) / 40.0)
     seen = sighting_at(arrived.camera(), x, y, heat, [], []) else continue
-    :floor(place) = seen.subject else continue
+    :go_to(place) = seen.deed else continue
     var walked = copy arrived
     walked.go_to(place)
     walked.finish_errand()

@@ -6,6 +6,7 @@ import ../rules/cooling { degree }
 import ../rules/sources { Fixture, Quirk, fixture_source, quirk_source }
 import ../rules/space { Point, toward, up }
 import ../rules/things { Thing, site_of }
+import ./deed { Deed }
 
 // Nothing can be logged from further than this, in centimeters.
 const range = 620.0
@@ -16,10 +17,8 @@ const noticeable = 1 * degree
 // A footprint reaches about this far from its middle, in centimeters.
 const half_a_foot = 12.0
 
-// What a click would do.
-pub type Subject = thing(Thing) | footprint(Thing) | quirk(Quirk) | floor(Point) | nothing
-
-pub data Sighting { name: Text, temperature: Int, subject: Subject }
+// `deed` is what a click there would do.
+pub data Sighting { name: Text, temperature: Int, deed: Deed }
 
 // What's at a place on the screen. A quirk isn't named until it's logged.
 pub fn sighting_at(
@@ -31,23 +30,33 @@ pub fn sighting_at(
   logged: [Quirk],
   ringed: [(Thing, Footstep)] = [],
 ) -> Sighting? {
-  hit = try first_hit(camera.eye, camera.ray(x, y))
+  ray = camera.ray(x, y)
+  hit = try first_hit(camera.eye, ray)
   Sighting {
     name: name_of(hit, logged),
     temperature: heat.temperature_at(hit.part, hit.side, hit.place),
-    subject: subject_of(hit, camera.eye, unlogged, ringed),
+    deed: deed_for(hit, camera.eye, ray, unlogged, ringed),
   }
 }
 
-fn subject_of(hit: Hit, eye: Point, unlogged: [Quirk], ringed: [(Thing, Footstep)]) -> Subject {
+fn deed_for(
+  hit: Hit,
+  eye: Point,
+  ray: Point,
+  unlogged: [Quirk],
+  ringed: [(Thing, Footstep)],
+) -> Deed {
   if hit.place.distance_to(eye) <= range {
-    if strongest_quirk(hit, unlogged) is some(quirk) { return :quirk(quirk) }
-    if hit.part.thing is some(thing) { return :thing(thing) }
+    if strongest_quirk(hit, unlogged) is some(quirk) {
+      return :log(quirk, Camera.aimed(eye, eye + ray, 0.9))
+    }
+
+    if hit.part.thing is some(thing) { return :read(thing) }
     underfoot = ringed.first_where(((_, step)) => step.place.distance_to(hit.place) <= half_a_foot)
-    if hit.part.layer == :floor and underfoot is some((thing, _)) { return :footprint(thing) }
+    if hit.part.layer == :floor and underfoot is some((thing, _)) { return :read_footprint(thing) }
   }
 
-  if hit.part.layer == :floor { :floor(hit.place.at_height(0.0)) } else { :nothing }
+  if hit.part.layer == :floor { :go_to(hit.place.at_height(0.0)) } else { :nothing }
 }
 
 fn name_of(hit: Hit, logged: [Quirk]) -> Text {

@@ -34,7 +34,8 @@ test "each quirk can be found by looking round from the middle of its room" {
     var finds = 0
     for step in 0..72 * 12 {
       camera = Camera(eye, F64(step % 72 * 5).to_radians(), F64(step / 72) / 10.0 - 0.9, 0.6)
-      if sighting_at(camera, 0.5, 0.5, heat, [quirk], [])?.subject == :quirk(quirk) { finds += 1 }
+      seen = sighting_at(camera, 0.5, 0.5, heat, [quirk], []) else continue
+      if seen.deed is :log(found, _) and found == quirk { finds += 1 }
     }
 
     expect finds >= 5
@@ -46,8 +47,8 @@ test "the buried pipe is only floor until it's logged, and then she can walk on 
   camera = Camera.aimed(point(300, 470, 150), point(500, 525), 0.6)
   before = sighting_at(camera, 0.5, 0.5, heat, [:hall_pipe], []) else panic("there's a floor")
   after = sighting_at(camera, 0.5, 0.5, heat, [], [:hall_pipe]) else panic("there's a floor")
-  expect before.name == "Floorboards" and before.subject == :quirk(:hall_pipe)
-  expect after.name == "Buried heating pipe" and after.subject is :floor(_)
+  expect before.name == "Floorboards" and before.deed is :log(:hall_pipe, _)
+  expect after.name == "Buried heating pipe" and after.deed is :go_to(_)
   expect before.temperature == after.temperature and after.temperature > 23 * degree
 }
 
@@ -86,8 +87,8 @@ test "in every case, she can go to each footprint, and no other ring is then in 
         .all(it => pixels_from_middle(it) > if it.y > 0.5 { 65.0 } else { 30.0 })
       central = footprints_in(camera, ringed).filter(it => pixels_from_middle(it) <= 30.0)
       expect central.map(it => it.thing) == [thing]
-      expect sighting_at(camera, 0.5, 0.5, heat, [], [], ringed: ringed)?.subject
-        == :footprint(thing)
+      expect sighting_at(camera, 0.5, 0.5, heat, [], [], ringed: ringed)?.deed
+        == :read_footprint(thing)
 
       photo = close_up_of_step(step)
       for (x, y) in [(0.25, 0.35), (0.25, 0.65), (0.75, 0.35), (0.75, 0.65)] {

@@ -1,21 +1,17 @@
 // Keeps a press from acting on what wasn't there when she made it. The page's runtime guards only
 // controls, and only while the page is quick.
 import browser
-import ../rules/rooms { Room }
-import ../rules/things { Thing }
-import ./inspection
-import ./walk
+import ../play/deed { Deed }
+import ./acting
 
 // A double press's halves are at most this far apart, in milliseconds and in pixels.
 const longest_gap = 500.0
 const widest_gap = 30.0
 
-// What a press's click does. The browser sends a finger's to whatever is there when it lifts, and
-// by then the rings may have moved, or gone. So on the picture, that's settled as it lands.
-pub type Outcome = as_usual | nothing | read(Thing) | read_footprint(Thing) | go_to(Room)
-
-// `landed` is on the clock of the browser's own events.
-data Press { landed: F64, dialog: Element?, outcome: Outcome = :as_usual }
+// `landed` is on the clock of the browser's own events. The browser sends a finger's click to
+// whatever is there when it lifts, and by then the rings may have moved, or gone. So on the
+// picture, `deed` is settled as it lands, and takes the click's place.
+data Press { landed: F64, dialog: Element?, deed: Deed? = none }
 
 // Those since the last click. A stalled page hears several fingers land before the first one's.
 var pending = List<Press>()
@@ -29,7 +25,7 @@ var first_half: Half? = none
 // These hear each event before any handler does, and so cover every dialog and all that's under it.
 task listen {
   document.on_pointerdown(event => record(event), capture: true)
-  document.on_mousedown(event => if outcome_of(event) == :nothing { drop(event) }, capture: true)
+  document.on_mousedown(event => if deed_of(event) == :nothing { drop(event) }, capture: true)
   document.on_click(event => finish(event), capture: true)
   document.on_keydown(_ => forget_unless_closed(), capture: true)
   await until false
@@ -66,33 +62,26 @@ pub fn is_second_half(landing: PointerEvent) -> Bool {
 }
 
 // Whatever is on the picture calls this as a press lands on it. A mouse's click never strays.
-pub fn settle_tap(landing: PointerEvent, outcome: Outcome) {
-  if is_tap(landing) { settle(outcome) }
+pub fn settle_tap(landing: PointerEvent, deed: Deed) {
+  if is_tap(landing) { settle(deed) }
 }
 
 pub fn is_tap(event: PointerEvent) -> Bool { event.touch or event.pen }
 
-fn settle(outcome: Outcome) { @pending[@pending.size - 1].outcome = outcome }
+fn settle(deed: Deed) { @pending[@pending.size - 1].deed = deed }
 
-fn outcome_of(event: MouseEvent) -> Outcome {
+fn deed_of(event: MouseEvent) -> Deed? {
   // A click that comes from a key has no count, and no press.
-  if event.detail == 0 { return :as_usual }
+  if event.detail == 0 { return none }
   time = event.time_stamp
-  press = @pending.last_where(it => it.landed <= time) else return :as_usual
-  if press.dialog?.is_connected == false { :nothing } else { press.outcome }
+  press = @pending.last_where(it => it.landed <= time) else return none
+  if press.dialog?.is_connected == false { :nothing } else { press.deed }
 }
 
 fn finish(click: MouseEvent) {
-  (outcome, time) = (outcome_of(click), click.time_stamp)
+  (settled, time) = (deed_of(click), click.time_stamp)
   if click.detail > 0 { @pending.retain(it => it.landed > time) }
-  match outcome {
-    :as_usual => return
-    :nothing => {}
-    :read(thing) => inspection.read_thing(thing)
-    :read_footprint(thing) => inspection.read_footprint(thing)
-    :go_to(room) => walk.go_to_room(room)
-  }
-
+  acting.carry_out(settled else return)
   drop(click)
 }
 

@@ -1,7 +1,5 @@
 // The player's position, and the keys and errands that change it.
 import ../play/walker { Steering, Walker }
-import ../rules/rooms { Room }
-import ../rules/space { Point }
 import ./fingers
 
 pub var walker = Walker()
@@ -60,8 +58,9 @@ task release_on_leaving {
   }
 }
 
+// A held key or an errand waits for a pinch to end.
 task move {
-  run while not fingers.is_pinching and (not @held.is_empty() or @walker.is_on_errand())
+  run while not fingers.is_pinching() and (not @held.is_empty() or @walker.is_on_errand())
 
   var last_frame = await Window.next_frame()
   loop {
@@ -74,29 +73,12 @@ task move {
   }
 }
 
-pub fn look(turn: F64, tilt: F64) {
-  if not fingers.is_pinching { @walker.look(turn, tilt) }
-}
-
-pub fn go_to_room(room: Room) {
-  if fingers.is_pinching { return }
-  @walker.go_to_room(room)
-  skip_if_asked()
-}
-
-pub fn go_to(place: Point) {
-  @walker.go_to(place)
-  skip_if_asked()
-}
-
-pub fn go_to_see(place: Point) {
-  if fingers.is_pinching { return }
-  @walker.go_to_see(place)
-  skip_if_asked()
-}
-
-fn skip_if_asked() {
-  if Window.matches_media("(prefers-reduced-motion: reduce)") { @walker.finish_errand() }
+// Turns her, or sends her on an errand. If she has asked for less motion, she gets there at once.
+pub fn direct(order: fn(edit Walker)) {
+  order(edit @walker)
+  if @walker.is_on_errand() and Window.matches_media("(prefers-reduced-motion: reduce)") {
+    @walker.finish_errand()
+  }
 }
 
 pub fn return_to_hall() {

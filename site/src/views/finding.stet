@@ -5,14 +5,14 @@ import ../rules/cooling { camera_error }
 import ../rules/evidence { reading_of }
 import ../rules/sources { Quirk, quirk_source }
 import ../rules/things { Thing }
+import ../state/acting
 import ../state/game
-import ../state/inspection
 import ./curves { Curves }
 import ./screen { take_photo }
 
 pub view LatestFinding() {
   <section class="finding" aria-label="Latest finding" aria-live="polite">
-    if inspection.latest is some(finding) {
+    if acting.latest is some(finding) {
       <canvas
         key={finding.topic}
         role="img"
@@ -75,10 +75,11 @@ view Whose(thing: Thing) {
   <div class="clues">
     <p class="whose">{account}</p>
     if clues.footprint == :waiting {
+      // From where she stands, the furniture or the plan may hide the footprint's ring.
       <button
         class="small"
         on.click={
-          inspection.go_to_footprint(thing)
+          acting.carry_out(:go_to_footprint(thing))
           Window.scroll_into_view("viewfinder")
         }
       >

@@ -1,5 +1,6 @@
 // The screen on which a case is worked out.
 import ../play/words { advice }
+import ../state/acting
 import ../state/fingers
 import ../state/game
 import ../state/inspection
@@ -16,7 +17,8 @@ import ./viewfinder { Viewfinder }
 pub view Investigation() {
   task arrive {
     walk.return_to_hall()
-    inspection.forget()
+    acting.forget_finding()
+    inspection.aim_ahead()
     replay.pause()
   }
 

@@ -1,6 +1,7 @@
 // What the thermal camera shows on top of its picture.
 import ../picture/ironbow { stops }
 import ../play/words { capitalized, degrees }
+import ../state/acting
 import ../state/game
 import ../state/inspection
 import ../state/presses
@@ -23,7 +24,7 @@ pub view Meter() {
   >
     <p style.translate="0 {-percent(y)}%">
       <b>{degrees(seen.temperature)}</b>
-      if seen.subject is :quirk(_) { <em>"That's odd. Click to log it."</em> }
+      if seen.deed is :log(_, _) { <em>"That's odd. Click to log it."</em> }
     </p>
   </div>
   <p class="surface">{capitalized(seen.name)}</p>
@@ -39,7 +40,7 @@ pub view Rings() {
       style.left="{percent(target.x)}%"
       style.top="{percent(target.y)}%"
       on.pointerdown={presses.settle_tap(event, :read(target.thing))}
-      on.click={inspection.read_thing(target.thing)}
+      on.click={acting.carry_out(:read(target.thing))}
     >
       <span>{target.thing.label}</span>
     </button>
@@ -53,7 +54,7 @@ pub view Rings() {
       style.left="{percent(target.x)}%"
       style.top="{percent(target.y)}%"
       on.pointerdown={presses.settle_tap(event, :read_footprint(target.thing))}
-      on.click={inspection.read_footprint(target.thing)}
+      on.click={acting.carry_out(:read_footprint(target.thing))}
     >
       <span>"footprint"</span>
     </button>

@@ -1,5 +1,6 @@
 // The plan of the house, which shows where she is and sends her to other rooms.
 import ../rules/rooms { Room, house_depth, house_width }
+import ../state/acting
 import ../state/presses
 import ../state/walk
 
@@ -16,8 +17,8 @@ pub view Plan() {
         style.top="{percent(F64(room.north), house_depth)}%"
         style.width="{percent(F64(room.east - room.west), house_width)}%"
         style.height="{percent(F64(room.south - room.north), house_depth)}%"
-        on.pointerdown={presses.settle_tap(event, :go_to(room))}
-        on.click={walk.go_to_room(room)}
+        on.pointerdown={presses.settle_tap(event, :go_to_room(room))}
+        on.click={acting.carry_out(:go_to_room(room))}
       >
         if room == :bathroom { "bath" } else { {room.label} }
       </button>

@@ -1,5 +1,7 @@
 // The view through the thermal camera.
 import browser
+import ../play/deed { Deed }
+import ../state/acting
 import ../state/inspection
 import ../state/presses
 import ../state/walk
@@ -13,7 +15,7 @@ const click_slack = 6.0
 const drag_turn = 1.8
 
 // A finger or a pen acts on the spot that it landed on, and the mouse on the one in its crosshair.
-data Press { pointer: Int, touched: inspection.Spot?, moved: F64 = 0.0 }
+data Press { pointer: Int, touched: Deed?, moved: F64 = 0.0 }
 
 pub view Viewfinder() {
   var press: Press? = none
@@ -22,7 +24,7 @@ pub view Viewfinder() {
     // A tap here acts as it lifts, which leaves nothing for its click to do.
     presses.settle_tap(event, :nothing)
     if event.button != 0 or presses.is_second_half(event) { return }
-    touched = if presses.is_tap(event) { some(inspection.spot_at(fractions(event))) } else { none }
+    touched = if presses.is_tap(event) { some(inspection.deed_at(fractions(event))) } else { none }
     @press = Press { pointer: event.id, touched }
   }
 
@@ -33,7 +35,7 @@ pub view Viewfinder() {
     moved = held.moved + event.dx.abs() + event.dy.abs()
     @press = Press { ..held, moved }
     if moved < click_slack { return }
-    walk.look(-event.dx / event.width * drag_turn, event.dy / event.width * drag_turn)
+    acting.carry_out(:look(-event.dx / event.width * drag_turn, event.dy / event.width * drag_turn))
   }
 
   fn let_go(event: PointerEvent) {
@@ -42,7 +44,7 @@ pub view Viewfinder() {
     @press = none
     if held.moved >= click_slack { return }
     inspection.aim_at(fractions(event))
-    if held.touched is some(spot) { inspection.act_on(spot) } else { inspection.pick() }
+    acting.carry_out(held.touched else inspection.deed_at(inspection.aim))
   }
 
   <div id="viewfinder" class="viewfinder" on.pointerleave={inspection.aim_ahead()}>
