@@ -1,4 +1,5 @@
 // The player's position, and the keys and errands that change it.
+import browser
 import ../play/walker { Steering, Walker }
 import ./fingers
 
@@ -45,7 +46,7 @@ pub fn press(event: KeyEvent) {
 pub fn release(event: KeyEvent) { @held.swap_remove(event.code) }
 
 // Forgets every key and finger that's down, for when their release won't be heard.
-pub fn release_all() {
+fn release_all() {
   @held = Set<Text>()
   fingers.lift_all()
 }
@@ -56,6 +57,15 @@ task release_on_leaving {
     await Window.wait_for(["blur"])
     release_all()
   }
+}
+
+// A dialog swallows the release of any key that's down. Every dialog takes the focus as it opens.
+task release_for_dialogs {
+  document.on_focusin(event => if event.target_element?.closest("dialog") is not none {
+    release_all()
+  })
+
+  await until false
 }
 
 // A held key or an errand waits for a pinch to end.

@@ -2,7 +2,6 @@
 import icons { Icon }
 import ../rules/invent { CaseNumber, title_of }
 import ../state/game
-import ../state/walk
 import ./case_list { CaseList }
 
 pub view CasePicker() {
@@ -10,15 +9,7 @@ pub view CasePicker() {
 
   <nav aria-label="Cases">
     <Step label="Previous case" to={CaseNumber.of(game.number - 1)} icon={icons.chevron_left}/>
-    <button
-      class="case-name"
-      aria-haspopup="dialog"
-      on.click={
-        // A dialog swallows the release of any key that's down.
-        walk.release_all()
-        @is_listing = true
-      }
-    >
+    <button class="case-name" aria-haspopup="dialog" on.click={@is_listing = true}>
       <span><b>"Case {game.number}"</b> " {title_of(game.number)}"</span>
       <Icon name={icons.chevron_down}/>
     </button>

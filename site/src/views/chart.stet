@@ -5,7 +5,6 @@ import ../play/chart { Square }
 import ../play/words { activity, name_of, pair_in_words }
 import ../rules/things { Thing }
 import ../state/game
-import ../state/walk
 import ./squares { Squares }
 import ./timeline { Row }
 
@@ -24,11 +23,7 @@ pub view Chart() {
           class.is-empty={thing is none}
           aria-label="{name_of(square)}: {thing?.label else "empty"}"
           aria-haspopup="dialog"
-          on.click={
-            // A dialog swallows the release of any key that's down.
-            walk.release_all()
-            @open = square
-          }
+          on.click={@open = square}
         >
           if thing is some(placed) { {placed.label} } else { <Icon name={icons.plus}/> }
         </button>

@@ -2,19 +2,12 @@
 import icons { Icon }
 import widgets/dialog
 import widgets/shortcuts { KeyCaps }
-import ../state/walk
 import ./curves { Curves }
 
 pub view Help() {
   var is_open = false
 
-  <button
-    class="ghost"
-    on.click={
-      walk.release_all()
-      @is_open = true
-    }
-  >
+  <button class="ghost" on.click={@is_open = true}>
     <Icon name={icons.circle_question_mark}/>
     "How to play"
   </button>

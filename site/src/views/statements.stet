@@ -3,7 +3,6 @@ import widgets/dialog
 import ../play/words { activity, pair_in_words }
 import ../rules/household { Resident }
 import ../state/game
-import ../state/walk
 import ./looks { Portrait }
 
 pub view Statements() {
@@ -16,8 +15,6 @@ pub view Statements() {
 }
 
 fn accuse(resident: Resident) {
-  // A dialog swallows the release of any key that's down.
-  walk.release_all()
   number = game.number
   left = game.unlogged.size
   detail = "You get one accusation, and then the lights come on."
