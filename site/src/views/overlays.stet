@@ -1,7 +1,6 @@
 // What the thermal camera shows on top of its picture.
 import ../picture/ironbow { stops }
 import ../play/words { capitalized, degrees }
-import ../state/acting
 import ../state/game
 import ../state/inspection
 import ../state/presses
@@ -33,31 +32,29 @@ pub view Meter() {
 // A button round each thing that's in view, and each footprint that those she has read lead to.
 pub view Rings() {
   for target in inspection.targets {
-    <button
+    <presses.Button
+      deed={:read(target.thing)}
       class="ring plain"
       class.is-read={game.notebook.has_read(target.thing)}
       aria-label="Read the {target.thing.label}"
       style.left="{percent(target.x)}%"
       style.top="{percent(target.y)}%"
-      on.pointerdown={presses.settle_tap(event, :read(target.thing))}
-      on.click={acting.carry_out(:read(target.thing))}
     >
       <span>{target.thing.label}</span>
-    </button>
+    </presses.Button>
   }
   for target in inspection.footprints {
-    <button
+    <presses.Button
+      deed={:read_footprint(target.thing)}
       class="ring footprint plain"
       class.is-read={game.clues_on(target.thing).footprint != :waiting}
       class.has-room-below={target.y < 0.8}
       aria-label="Read the footprint by the {target.thing.label}"
       style.left="{percent(target.x)}%"
       style.top="{percent(target.y)}%"
-      on.pointerdown={presses.settle_tap(event, :read_footprint(target.thing))}
-      on.click={acting.carry_out(:read_footprint(target.thing))}
     >
       <span>"footprint"</span>
-    </button>
+    </presses.Button>
   }
 }
 

@@ -1,6 +1,5 @@
 // The plan of the house, which shows where she is and sends her to other rooms.
 import ../rules/rooms { Room, house_depth, house_width }
-import ../state/acting
 import ../state/presses
 import ../state/walk
 
@@ -9,7 +8,8 @@ fn percent(part: F64, whole: Int) -> F64 { (part * 100.0 / F64(whole)).round_to(
 pub view Plan() {
   <nav class="plan" aria-label="Rooms">
     for room in Room.all {
-      <button
+      <presses.Button
+        deed={:go_to_room(room)}
         class="plain"
         aria-label="Go to the {room.label}"
         aria-current={if walk.walker.room() == room { "location" }}
@@ -17,11 +17,9 @@ pub view Plan() {
         style.top="{percent(F64(room.north), house_depth)}%"
         style.width="{percent(F64(room.east - room.west), house_width)}%"
         style.height="{percent(F64(room.south - room.north), house_depth)}%"
-        on.pointerdown={presses.settle_tap(event, :go_to_room(room))}
-        on.click={acting.carry_out(:go_to_room(room))}
       >
         if room == :bathroom { "bath" } else { {room.label} }
-      </button>
+      </presses.Button>
     }
     <div
       class="you"

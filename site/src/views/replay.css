@@ -21,7 +21,7 @@ canvas {
 .player { display: grid; gap: 10px; padding: 12px 14px; border-radius: 10px; background: var(--panel); }
 
 .controls { display: flex; flex-wrap: wrap; gap: 8px 12px; align-items: center; }
-.controls input[type="range"] { flex: 1 1 150px; width: auto; }
+.slider { flex: 1 1 150px; width: auto; }
 .controls label { display: flex; gap: 6px; align-items: center; font-size: 0.82rem; }
 .time { width: 4.6rem; font-size: 0.9rem; font-variant-numeric: tabular-nums; }
 

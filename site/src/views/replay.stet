@@ -47,9 +47,6 @@ fn keep_painted(canvas: HTMLCanvasElement) {
 }
 
 view Controls() {
-  // A finger moves the slider as it lands, with no click to drop.
-  var is_stray_finger_down = false
-
   seconds = replay.seconds
   time = if seconds == 0 { "now" } else { "{clock(seconds)} ago" }
 
@@ -61,16 +58,13 @@ view Controls() {
     >
       <Icon name={if replay.is_playing { icons.pause } else { icons.play }}/>
     </button>
-    <input
-      type="range"
+    <presses.Slider
+      class="slider"
       aria-label="Time"
       aria-valuetext={time}
-      min="0"
-      max={story_length}
-      value={story_length - seconds}
-      on.pointerdown={@is_stray_finger_down = event.touch and presses.is_second_half(event)}
-      on.pointerleave={@is_stray_finger_down = false}
-      on.input={if not @is_stray_finger_down { replay.seek(story_length - value) }}
+      length={story_length}
+      position={story_length - seconds}
+      on.slide={replay.seek(story_length - value)}
     />
     <span class="time">{time}</span>
     <button class="small" on.click={replay.play_the_bang()}>"Show me the bang"</button>

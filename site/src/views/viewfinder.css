@@ -8,7 +8,7 @@
   user-select: none;
 }
 
-canvas {
+.picture {
   display: block;
   width: 100%;
   height: 100%;
@@ -16,5 +16,5 @@ canvas {
 }
 
 @media (forced-colors: active) {
-  canvas { cursor: default; }
+  .picture { cursor: default; }
 }
