@@ -1,41 +1,13 @@
-// The case that's open, and the player's notes on it, which are kept in the browser.
-import storage
-import widgets/toasts
+// The case that's open, and the player's notes on it.
 import ../heat/heat { Heat }
 import ../play/clues { Clues }
 import ../play/notebook { Entry, Merit, Notebook }
-import ../play/progress { Progress, read_progress, salvage, some_were_lost }
 import ../play/settling { answers_of }
 import ../rules/invent { CaseNumber, invent_case }
 import ../rules/things { Thing }
+import ./saving
 
-const saved_key = "house-in-heat"
-
-// What's salvaged stands in for a damaged text. At her next save it takes that text's place, and
-// the slot keeps the text aside.
-var salvaged = if Storage.get(:local, saved_key) is some(text) { salvage(text) } else { none }
-
-live progress =
-  storage.slot(saved_key, @salvaged?.progress else Progress {}, from_text: read_progress)
-
-// A damaged text that she needn't be told about again.
-var known_damage = if @salvaged is none { none } else { Storage.get(:local, saved_key) }
-
-task own_up {
-  if @salvaged?.notice() is some(notice) { warn(notice) }
-}
-
-fn warn(notice: Str) { toasts.show(notice, kind: :warning, duration: 0s) }
-
-// The text may have been damaged since the page opened, and a save is about to set it aside.
-fn own_up_before_saving() {
-  @progress.read_again()
-  damage = if @progress.is_unreadable { Storage.get(:local, saved_key) } else { none }
-  if damage is not none and damage != @known_damage { warn(some_were_lost) }
-  @known_damage = damage
-}
-
-pub live number = @progress.value.open
+pub live number = saving.progress.open
 pub live case = invent_case(@number)
 pub live heat = Heat.of(@case)
 
@@ -43,10 +15,10 @@ pub live heat = Heat.of(@case)
 live answers = answers_of(@case, @heat.marks)
 pub live settled_count = @answers.count(it => it.is_settled)
 
-pub live begun = @progress.value.begun()
+pub live begun = saving.progress.begun()
 
 pub fn notebook_on(wanted: CaseNumber) -> Notebook {
-  @progress.value.notebooks.get(wanted) else Notebook()
+  saving.progress.notebooks.get(wanted) else Notebook()
 }
 
 pub live notebook = notebook_on(@number)
@@ -62,17 +34,12 @@ pub fn has_earned(merit: Merit) -> Bool { @notebook.has_earned(merit, @case, @an
 
 pub fn write(entry: Entry) {
   open = @number
-  own_up_before_saving()
-  @progress.change(it => it.notebooks.get_or_insert(open, Notebook()).write(entry))
+  saving.change(it => it.notebooks.get_or_insert(open, Notebook()).write(entry))
 }
 
-pub fn open_case(next: CaseNumber) {
-  own_up_before_saving()
-  @progress.change(it => it.open_case(next))
-}
+pub fn open_case(next: CaseNumber) { saving.change(it => it.open_case(next)) }
 
 pub fn start_over() {
   open = @number
-  own_up_before_saving()
-  @progress.change(it => { _ = it.notebooks.swap_remove(open) })
+  saving.change(it => { _ = it.notebooks.swap_remove(open) })
 }
