@@ -1,10 +1,13 @@
 @import "stet/look";
+@import "./phones.css";
 
 @palette { color: #f7791a; gray: cool }
 
 :root {
   color-scheme: dark;
   --night: #0d0a1a;
+  /* Words that float on the picture have this behind them, which it shows through. */
+  --dusk: #0d0a1ac4;
   --panel: #171229;
   --line: #2c2447;
   --line-strong: #55497f;
@@ -14,8 +17,6 @@
   --cold: #7fb8ff;
   /* The picture is kept small enough for the strip below it to fit in the window. */
   --picture-width: max(700px, (100dvh - 256px) * 1.6);
-  /* On a phone on its side, a picture this wide is just under four fifths as tall as the window. */
-  --sideways-picture-width: calc(79.5svh * 1.6);
   --font-heading: "Iowan Old Style", "Palatino Linotype", Palatino, Georgia, serif;
   --font-figures: ui-monospace, "SF Mono", Menlo, Consolas, monospace;
 }
@@ -63,6 +64,11 @@ html, body { background: var(--night); color: var(--ink); }
 }
 
 .notebook h2 small { font: inherit; }
+
+/* A list with no bullets or spacing, for a view to lay out as it likes. */
+:where(.bare-list) { margin: 0; padding: 0; list-style: none; }
+:where(.bare-list > li) { margin: 0; }
+
 .clue { padding: 1px 6px; border-radius: 99px; background: var(--secondary); color: var(--ink); white-space: nowrap; }
 .nothing-yet { margin: 0; color: var(--ink-soft); font-size: 0.82rem; font-style: italic; }
 
@@ -70,9 +76,4 @@ html, body { background: var(--night); color: var(--ink); }
   .spread { grid-template-columns: minmax(0, 1fr); }
   .stage { position: static; }
   .notebook { display: contents; }
-}
-
-/* The very longest phones have room for the notebook beside the picture. */
-@media (height < 550px) and (width >= 1000px) {
-  :root { --picture-width: var(--sideways-picture-width); }
 }

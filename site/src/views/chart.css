@@ -7,8 +7,7 @@ h3, .chooser p, footer { margin: 0; padding: 0 8px; }
 h3 { font: 600 1.15rem / 1.2 var(--font-heading); }
 .chooser p { color: var(--ink-soft); font-size: 0.82rem; line-height: 1.35; }
 
-ul { display: grid; gap: 4px; min-height: 0; margin: 0; padding: 0; overflow-y: auto; list-style: none; }
-li { margin: 0; }
+ul { display: grid; gap: 4px; min-height: 0; overflow-y: auto; }
 
 .choice {
   display: grid;

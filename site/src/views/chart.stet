@@ -50,7 +50,7 @@ view Chooser(square: Square, on.close) {
     if game.readings.is_empty() {
       <p class="nothing-yet">"Read a thing, and it can go here."</p>
     }
-    <ul>
+    <ul class="bare-list">
       for reading in game.readings key reading.thing {
         home = chart.square_of(reading.thing)
 

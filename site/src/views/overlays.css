@@ -5,9 +5,10 @@
   width: 22px;
   height: 22px;
   translate: -50% -50%;
-  background:
+  --white-arms:
     linear-gradient(90deg, white 35%, transparent 0 65%, white 0) center / 100% 2px no-repeat,
     linear-gradient(white 35%, transparent 0 65%, white 0) center / 2px 100% no-repeat;
+  background: var(--white-arms);
   filter: drop-shadow(0 1px 2px #000a);
   pointer-events: none;
 }
@@ -37,7 +38,7 @@
   margin: 0;
   padding: 3px 10px;
   border-radius: 12px;
-  background: #0d0a1ac4;
+  background: var(--dusk);
   font-size: 0.78rem;
   pointer-events: none;
 }
@@ -81,15 +82,6 @@
 .backing { fill: var(--night); }
 .scale text { fill: #ffffffd0; font: 9px var(--font-figures); text-anchor: end; }
 
-/* A phone has a small picture, whichever way up it is. */
-@media (width < 640px), (orientation: landscape) and (height < 550px) and (width < 1000px) {
-  .ring { width: 40px; height: 40px; }
-  .ring span, .meter p { font-size: 0.65rem; }
-  .meter b { font-size: 0.85rem; }
-  .meter em { width: 4.4rem; white-space: normal; }
-  .scale { display: none; }
-}
-
 /* The picture ignores a contrast theme, so what's on it is white, edged with black. */
 @media (forced-colors: active) {
   .meter, .ring { forced-color-adjust: none; }
@@ -97,8 +89,7 @@
 
   .meter {
     background:
-      linear-gradient(90deg, white 35%, transparent 0 65%, white 0) center / 100% 2px no-repeat,
-      linear-gradient(white 35%, transparent 0 65%, white 0) center / 2px 100% no-repeat,
+      var(--white-arms),
       linear-gradient(90deg, black 40%, transparent 0 60%, black 0) center / 100% 6px no-repeat,
       linear-gradient(black 40%, transparent 0 60%, black 0) center / 6px 100% no-repeat;
   }

@@ -1,10 +1,9 @@
-ul { display: flex; flex-wrap: wrap; gap: 6px; margin: 0; padding: 0; list-style: none; }
+ul { display: flex; flex-wrap: wrap; gap: 6px; }
 
 .quirk {
   display: flex;
   gap: 5px;
   align-items: center;
-  margin: 0;
   padding: 3px 10px 3px 8px;
   border: 1px dashed var(--line-strong);
   border-radius: 99px;

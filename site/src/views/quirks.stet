@@ -8,7 +8,7 @@ pub view Quirks() {
 
   <section aria-labelledby="quirks">
     <h2 id="quirks">"Quirks of the house" <small>"{game.logged.size} of {all.size}"</small></h2>
-    <ul>
+    <ul class="bare-list">
       for quirk in all { <Line quirk={quirk} is_logged={game.logged.has(quirk)}/> }
     </ul>
   </section>

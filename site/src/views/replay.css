@@ -6,10 +6,6 @@ canvas {
   animation: lights-on 1.1s ease-out;
 }
 
-@media (orientation: landscape) and (height < 550px) and (width < 1000px) {
-  canvas { max-width: var(--sideways-picture-width); margin-inline: auto; }
-}
-
 @keyframes lights-on {
   from { filter: brightness(0.15); }
 }
@@ -25,20 +21,12 @@ canvas {
 .controls label { display: flex; gap: 6px; align-items: center; font-size: 0.82rem; }
 .time { width: 4.6rem; font-size: 0.9rem; font-variant-numeric: tabular-nums; }
 
-ul {
-  display: grid;
-  grid-template-columns: repeat(auto-fit, minmax(130px, 1fr));
-  gap: 6px;
-  margin: 0;
-  padding: 0;
-  list-style: none;
-}
+ul { display: grid; grid-template-columns: repeat(auto-fit, minmax(130px, 1fr)); gap: 6px; }
 
 .caption {
   display: grid;
   align-content: start;
   min-height: 4.3rem;
-  margin: 0;
   padding: 6px 9px;
   border: 1px solid var(--line);
   border-radius: 8px;

@@ -81,7 +81,7 @@ view Controls() {
 }
 
 view Captions() {
-  <ul>
+  <ul class="bare-list">
     for i, pose in replay.poses key i {
       <li class="caption" class.is-caught={pose.doing == :touching(:dial)}>
         <b>{pose.who.label()}</b>

@@ -1,4 +1,4 @@
-ul { display: grid; gap: 6px; margin: 0; padding: 0; list-style: none; }
+ul { display: grid; gap: 6px; }
 
 .statement {
   display: grid;

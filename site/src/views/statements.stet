@@ -8,7 +8,7 @@ import ./looks { Portrait }
 pub view Statements() {
   <section aria-labelledby="statements">
     <h2 id="statements">"Everyone denies it"</h2>
-    <ul>
+    <ul class="bare-list">
       for resident in Resident.all { <Statement resident={resident}/> }
     </ul>
   </section>

@@ -1,6 +1,3 @@
-ol { margin: 0; padding: 0; list-style: none; }
-li { margin: 0; }
-
 .reading, .axis { display: grid; grid-template-columns: 7.6rem minmax(0, 1fr) 6.1rem; gap: 0 6px; }
 .reading { font-size: 0.8rem; line-height: 1.15; }
 

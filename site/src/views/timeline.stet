@@ -18,7 +18,7 @@ pub view Timeline() {
       <p class="nothing-yet">"Click a ring in the thermal view, and its print is dated here."</p>
     } else {
       <div class="axis" aria-hidden="true"><span>"10 min ago"</span><span>"now"</span></div>
-      <ol>
+      <ol class="bare-list">
         for reading in game.readings key reading.thing { <li><Row reading={reading}/></li> }
       </ol>
     }

@@ -1,5 +1,5 @@
-ul { display: grid; margin: 0; padding: 0; list-style: none; }
-li { display: flex; gap: 10px; align-items: center; margin: 0; }
+ul { display: grid; }
+li { display: flex; gap: 10px; align-items: center; }
 p { margin: 0; font-size: 0.82rem; line-height: 1.35; }
 
 .verdict {

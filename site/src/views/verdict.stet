@@ -23,7 +23,7 @@ pub view Verdict(accused: Resident) {
       }
     </h2>
     <blockquote>"“{culprit.confession}”"</blockquote>
-    <ul class="merits">
+    <ul class="bare-list merits">
       for merit in Merit.all { <Star merit={merit}/> }
     </ul>
     <div class="onward">
@@ -38,7 +38,7 @@ pub view Verdict(accused: Resident) {
   <Retraced/>
   <section aria-labelledby="truth">
     <h2 id="truth">"What the prints said"</h2>
-    <ul class="truths">
+    <ul class="bare-list truths">
       for resident in Resident.all { <Truth resident={resident}/> }
     </ul>
   </section>
