@@ -2,7 +2,7 @@
 import unicode
 import ../rules/cooling { Period, degree }
 import ../rules/evening { Alibi, Evening }
-import ../rules/evidence { Reading, an_unskewed_reading_has_the_true_age, reading_of }
+import ../rules/evidence { Reading, a_sure_reading_has_the_true_age, reading_of }
 import ../rules/household { Resident, pair_of }
 import ../rules/invent { CaseNumber }
 import ../rules/sources { Quirk }
@@ -70,7 +70,7 @@ pub proof fn a_date_is_true_or_says_skewed(evening: Evening, thing: Thing, logge
     evening.touch_on(thing) is some(touch) and period.has(touch.age)
   }
 
-  an_unskewed_reading_has_the_true_age(evening, thing, logged)
+  a_sure_reading_has_the_true_age(evening, thing, logged)
 }
 
 // The long form, for a reading's own card.

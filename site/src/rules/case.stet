@@ -2,7 +2,7 @@
 // get one is from `Case.of`, so no unfair evening is ever used.
 import ./cooling { Age, cooled }
 import ./evening { Evening, Touch }
-import ./evidence { an_unskewed_reading_has_the_true_age, is_borne_out, reading_of }
+import ./evidence { a_sure_reading_has_the_true_age, is_borne_out, reading_of }
 import ./household { Resident }
 import ./things { Thing }
 
@@ -131,10 +131,10 @@ pub proof fn the_lie_misses_the_bang(case: Case) {
     // Nothing is touched twice, so this is the print that `Case.of` checked.
     prove case.evening.touch_on(touch.thing) == some(touch)
     prove is_no_help(case.evening, case.culprit, touch.thing)
-    an_unskewed_reading_has_the_true_age(case.evening, :dial, case.evening.quirks)
+    a_sure_reading_has_the_true_age(case.evening, :dial, case.evening.quirks)
 
     // Each date holds its true time, so the times are at least as far apart as the dates.
-    an_unskewed_reading_has_the_true_age(case.evening, touch.thing, case.evening.quirks)
+    a_sure_reading_has_the_true_age(case.evening, touch.thing, case.evening.quirks)
   }
 }
 
@@ -158,8 +158,8 @@ pub proof fn the_readings_name_the_culprit(case: Case, resident: Resident) {
 
   // The dial's period and a true alibi's both hold the bang, so they overlap.
   if case.proof_of_alibi(resident) is some(thing) {
-    an_unskewed_reading_has_the_true_age(evening, :dial, evening.quirks)
-    an_unskewed_reading_has_the_true_age(evening, thing, evening.quirks)
+    a_sure_reading_has_the_true_age(evening, :dial, evening.quirks)
+    a_sure_reading_has_the_true_age(evening, thing, evening.quirks)
     dial = reading_of(evening, :dial, evening.quirks)
     prove reading_of(evening, thing, evening.quirks).bears_out(alibi, dial)
   }

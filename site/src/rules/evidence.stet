@@ -41,7 +41,7 @@ pub fn reading_of(evening: Evening, thing: Thing, logged: [Quirk]) -> Reading {
 // A skew that's within the camera's error still leaves the true age inside the period.
 pub fn Reading.is_skewed(self) -> Bool { not (-camera_error <= @skew <= camera_error) }
 
-pub proof fn an_unskewed_reading_has_the_true_age(evening: Evening, thing: Thing, logged: [Quirk]) {
+pub proof fn a_sure_reading_has_the_true_age(evening: Evening, thing: Thing, logged: [Quirk]) {
   spec reading = reading_of(evening, thing, logged)
   claim if evening.touch_on(thing) is some(touch)
       and touch.is_visible()
